@@ -1,0 +1,42 @@
+// Money is counted in pence, with 12 to the shilling and 20 shillings to the pound.
+
+pub type Pence = Int where 0 <= it
+
+// A price, as a percentage of the sum insured.
+pub type Percent = Decimal(1)
+pub type Rate = Percent where 0 < it <= 100
+
+const pence_per_shilling = 12
+const pence_per_pound = 240
+
+pub fn pounds(count: Int) -> Int { count * pence_per_pound }
+
+// Returns the price of insuring `sum` at this rate, rounded down to a penny.
+pub fn price(sum: Pence, rate: Rate) -> Pence {
+  claim result <= sum
+
+  sum * rate.units / 1000
+}
+
+// Writes an amount such as "£1,250 3s 6d", and leaves out shillings and pence that are zero.
+pub fn text(amount: Int) -> Text {
+  whole = amount.abs()
+  shillings = whole % pence_per_pound / pence_per_shilling
+  pence = whole % pence_per_shilling
+
+  var words = if amount < 0 { "-" } else { "" }
+  words.add("£{(whole / pence_per_pound).with_commas()}")
+  if shillings > 0 { words.add(" {shillings}s") }
+  if pence > 0 { words.add(" {pence}d") }
+  words
+}
+
+pub fn percent(rate: Percent) -> Text { "{rate.text().without_trailing_zeros()}%" }
+
+expect text(0) == "£0"
+expect text(pounds(1250) + 42) == "£1,250 3s 6d"
+expect text(-239) == "-£0 19s 11d"
+expect text(241) == "£1 1d"
+expect price(pounds(200), 7.5) == pounds(15)
+expect price(999, 0.1) == 0
+expect percent(7.5) == "7.5%" and percent(10) == "10%"
