@@ -1,0 +1,107 @@
+// The one sea that every ship sails on. Its weather is made before the game begins, and nothing can
+// change it afterward.
+import random
+import ./calendar { Day }
+import ./lanes { Waters }
+
+// The cases are in order of force.
+pub type Wind = fair | calm | gale | storm | tempest
+
+pub fn Wind.is_stormy(self) -> Bool { self is :gale | :storm | :tempest }
+
+pub data Storm { number: Size, peak: Wind }
+pub data Weather { wind: Wind, storm: Storm? = none }
+
+const saints: List<Text> = [
+  "Swithin", "Margaret", "James", "Anne", "Oswald", "Lawrence", "Clare", "Giles", "Matthew",
+  "Michael", "Jerome", "Faith", "Denis", "Luke", "Ursula", "Crispin", "Jude", "Leonard", "Martin",
+  "Hugh", "Edmund", "Cecilia", "Clement", "Catherine", "Andrew", "Barbara", "Nicholas", "Lucy",
+  "Thomas", "Stephen", "Hilary", "Agnes", "Vincent", "Bride", "Blaise", "Agatha", "David", "Chad",
+]
+
+pub fn Storm.title(self) -> Text { "St {saints[@number % saints.size]}'s {@peak.name}" }
+
+// The sea holds a year of weather, which then repeats, so that no voyage can outlast it.
+const days_per_year = 365
+
+pub type Sea { skies: List<Weather> }
+
+fn index(day: Day, waters: Waters) -> Int { day % days_per_year * Waters.all.size + Int(waters) }
+
+pub fn Sea.weather(self, day: Day, waters: Waters) -> Weather { @skies[index(day, waters)] }
+
+// Returns the chance that a storm rises in the west on this day.
+pub fn storminess(day: Day) -> F64 {
+  match calendar.month(day) {
+    5..=7 => 0.05
+    3 | 4 | 8 => 0.07
+    2 | 9 => 0.10
+    else => 0.13
+  }
+}
+
+// Returns a sea with a fair wind everywhere.
+pub fn Sea.fair() -> Sea {
+  Sea { skies: List.filled(days_per_year * Waters.all.size, Weather { wind: :fair }) }
+}
+
+pub fn Sea.new(edit rng: random.Rng) -> Sea {
+  var sea = Sea.fair(), storm_count = 0
+  for day in 0..days_per_year {
+    for waters in Waters.all {
+      if rng.chance(0.03) {
+        sea.blow(Weather { wind: :calm }, waters, day, rng.between(2, 6))
+      }
+    }
+
+    if rng.chance(storminess(day)) {
+      peak: Wind = match rng.below(10) {
+        0..=3 => :gale
+        4..=7 => :storm
+        else => :tempest
+      }
+
+      sea.add_storm(Storm { number: storm_count, peak }, day, edit rng)
+      storm_count += 1
+    }
+  }
+
+  sea
+}
+
+// A storm crosses the map from west to east, wandering north and south. The waters on either side
+// of its track get a wind that's one step weaker.
+fn Sea.add_storm(edit self, storm: Storm, first_day: Day, edit rng: random.Rng) {
+  fringe: Wind? = match storm.peak {
+    :tempest => :storm
+    :storm => :gale
+    else => none
+  }
+
+  var day = first_day, row = rng.below(lanes.rows)
+  for column in 0..lanes.columns {
+    days = rng.between(2, 3)
+    for offset in -1..=1 {
+      waters = lanes.waters_at(column, row + offset) else continue
+      wind = (if offset == 0 { storm.peak } else { fringe }) else continue
+      @blow(Weather { wind, storm }, waters, day, days)
+    }
+
+    day += days
+    row = (row + rng.between(-1, 1)).clamp(0, lanes.rows - 1)
+  }
+}
+
+// Where two winds meet, the stronger prevails.
+fn Sea.blow(edit self, weather: Weather, waters: Waters, first_day: Day, days: Int) {
+  for day in first_day..first_day + days {
+    edit sky = @skies[index(day, waters)]
+    if Int(weather.wind) > Int(sky.wind) { sky = weather }
+  }
+}
+
+// Returns this sea with one more spell of weather, to stage a scene.
+pub fn Sea.with_spell(take self, weather: Weather, waters: Waters, from: Day, days: Int) -> Sea {
+  @blow(weather, waters, from, days)
+  self
+}
