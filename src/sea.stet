@@ -25,6 +25,7 @@ pub fn Storm.title(self) -> Text { "St {saints[@number % saints.size]}'s {@peak.
 const days_per_year = 365
 
 pub type Sea { skies: List<Weather> }
+  claim @skies.size == days_per_year * Waters.all.size
 
 fn index(day: Day, waters: Waters) -> Int { day % days_per_year * Waters.all.size + Int(waters) }
 

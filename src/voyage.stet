@@ -1,0 +1,141 @@
+// What happens to one ship on the shared sea. The whole voyage is worked out when she sails, and
+// the game keeps it from the player until news of her comes.
+import random
+import ./calendar { Day }
+import ./lanes { Lane, Waters }
+import ./money { Pence }
+import ./policy { Cause, Loss }
+import ./sea { Sea, Weather, Wind }
+
+// The cases run from best to worst. `frailty` is a percentage of the ordinary danger from storms,
+// and `leaks` is the chance of a leak on each day, in ten-thousandths.
+pub table Hull | frailty: Int | leaks: Int | pace: F64 {
+  sound        | 40           | 0          | 1.0
+  fair         | 80           | 3          | 1.0
+  worn         | 150          | 15         | 0.96
+  rotten       | 280          | 50         | 0.92
+}
+
+pub const fire_chance = 0.0005
+
+// The chances on each day, for a hull of ordinary frailty.
+data Effect { wreck: F64 = 0.0, damage: F64 = 0.0, headway: F64 }
+
+table effect(wind: Wind) -> Effect {
+  :fair    => Effect { headway: 1.0 }
+  :calm    => Effect { headway: 0.25 }
+  :gale    => Effect { wreck: 0.002, damage: 0.02, headway: 0.5 }
+  :storm   => Effect { wreck: 0.012, damage: 0.08, headway: 0.1 }
+  :tempest => Effect { wreck: 0.06, damage: 0.2, headway: 0.0 }
+}
+
+// All that the public knows of a voyage.
+pub data Passage { lane: Lane, value: Pence, sails: Day }
+
+pub fn Passage.due(self) -> Day { @sails + @lane.days_allowed() }
+
+// Returns where she'd be on this day if she kept to her time.
+pub fn Passage.reckoning(self, day: Day) -> Waters? { @lane.reckoning(day - @sails) }
+
+// One day of a ship's log.
+pub data Entry { day: Day, waters: Waters, weather: Weather, loss: Loss? }
+
+pub fn Entry.amount_lost(self) -> Pence { @loss?.amount else 0 }
+
+// `news_day` is when she comes home, or when word comes that she never will.
+pub data Voyage { log: List<Entry>, is_lost: Bool, news_day: Day }
+
+pub fn Voyage.losses(self) -> List<Loss> { @log.filter_map(entry => entry.loss) }
+
+data Mishap { cause: Cause, is_fatal: Bool }
+
+fn draw_mishap(hull: Hull, waters: Waters, wind: Wind, edit rng: random.Rng) -> Mishap? {
+  claim if result is some(mishap) and mishap.cause == :storm { wind.is_stormy() }
+
+  if wind.is_stormy() {
+    frailty = F64(hull.frailty) / 100.0
+    if rng.chance(effect(wind).wreck * frailty) { return Mishap { cause: :storm, is_fatal: true } }
+    if rng.chance(effect(wind).damage * frailty) {
+      return Mishap { cause: :storm, is_fatal: false }
+    }
+  }
+
+  if rng.chance(waters.piracy) { return Mishap { cause: :pirates, is_fatal: true } }
+  if rng.chance(fire_chance) { return Mishap { cause: :fire, is_fatal: rng.chance(0.5) } }
+  if rng.chance(F64(hull.leaks) / 10_000.0) {
+    return Mishap { cause: :leak, is_fatal: rng.chance(0.6) }
+  }
+
+  none
+}
+
+// `worth` is what's left of the ship's value.
+fn draw_loss(mishap: Mishap, worth: Pence, edit rng: random.Rng) -> Loss {
+  claim result.cause == mishap.cause and result.amount <= worth
+  claim if mishap.is_fatal { result.amount == worth }
+
+  amount = if mishap.is_fatal { worth } else { rng.between(worth / 10, worth * 2 / 5) }
+  Loss { cause: mishap.cause, amount }
+}
+
+// `luck` seeds the ship's own chances. It has no say in the weather.
+pub fn sail(sea: Sea, passage: Passage, hull: Hull, luck: u64) -> Voyage {
+  // The log has every day, with the sea's own weather for it.
+  claim every at, entry in result.log {
+    entry.day == passage.sails + at and entry.weather == sea.weather(entry.day, entry.waters)
+  }
+
+  // No storm is blamed on a day that had none.
+  claim every entry in result.log {
+    if entry.loss is some(loss) and loss.cause == :storm { entry.weather.wind.is_stormy() }
+  }
+
+  // A ship never loses more than she's worth, and a wreck loses all of it.
+  claim result.log.sum(entry => entry.amount_lost()) <= passage.value
+  claim if result.is_lost {
+    result.log.sum(entry => entry.amount_lost()) == passage.value
+  }
+
+  route = passage.lane.route()
+  var rng = random.new(luck)
+  var log = List<Entry>(), day: Day = passage.sails, position = 0, worth: Pence = passage.value
+  while position < route.size {
+    invariant day == passage.sails + log.size
+    invariant log.sum(entry => entry.amount_lost()) + worth == passage.value
+
+    waters = route[position]
+    weather = sea.weather(day, waters)
+    mishap = draw_mishap(hull, waters, weather.wind, edit rng)
+    var loss: Loss? = none
+    if mishap is some(suffered) { loss = draw_loss(suffered, worth, edit rng) }
+
+    entry = Entry { day, waters, weather, loss }
+    worth -= entry.amount_lost()
+    log.push(entry)
+    day += 1
+
+    // Word of a wreck is slow, so at first she looks like any other late ship.
+    if mishap is some(suffered) and suffered.is_fatal {
+      return Voyage { log, is_lost: true, news_day: max(day, passage.due()) + rng.between(8, 18) }
+    }
+
+    pace = if worth < passage.value { hull.pace * 0.7 } else { hull.pace }
+    if rng.chance(effect(weather.wind).headway * pace) { position += 1 }
+  }
+
+  Voyage { log, is_lost: false, news_day: day }
+}
+
+pub proof fn ships_together_meet_the_same_weather(
+  sea: Sea,
+  one: (Passage, Hull, u64),
+  other: (Passage, Hull, u64),
+  at: Int,
+  other_at: Int,
+) {
+  spec log = sail(sea, one.0, one.1, one.2).log
+  spec other_log = sail(sea, other.0, other.1, other.2).log
+  claim if log.get(at) is some(first) and other_log.get(other_at) is some(second) {
+    if first.day == second.day and first.waters == second.waters { first.weather == second.weather }
+  }
+}
