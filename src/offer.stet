@@ -1,0 +1,118 @@
+// A captain at the table. He knows his own hull, and so what the cover is worth to him.
+import random
+import ./calendar { Day }
+import ./lanes { Lane }
+import ./money { Percent, Rate }
+import ./names
+import ./odds { Hazards }
+import ./policy { Cause, Insurer, Line, Slip }
+import ./voyage { Hull, Passage }
+
+pub data Ship { number: Int, name: Text, captain: Text, age: Int, passage: Passage }
+
+// How much a captain will pay, as a percentage of what he expects to claim.
+pub type Worry = Int where 125 <= it <= 200
+
+// The cases run from least to most eager.
+pub type Reply = scoffs | hesitates | agrees_grudgingly | agrees | agrees_eagerly
+
+pub fn Reply.is_yes(self) -> Bool { self is :agrees_grudgingly | :agrees | :agrees_eagerly }
+
+fn reply_to(rate: Rate, hazards: Hazards, hull: Hull, worry: Worry) -> Reply {
+  // He takes a price that only covers his expected claims, and never pays more than twice those.
+  claim if rate.units <= hazards.cost(hull) { result.is_yes() }
+  claim if rate.units > 2 * hazards.cost(hull) { not result.is_yes() }
+
+  asked = rate.units * 100
+  limit = hazards.cost(hull) * worry
+  if asked * 4 > limit * 5 { return :scoffs }
+  if asked > limit { return :hesitates }
+  if asked * 20 > limit * 17 { return :agrees_grudgingly }
+  if asked * 20 > limit * 13 { return :agrees }
+  :agrees_eagerly
+}
+
+pub proof fn a_worse_hull_is_never_less_eager(
+  rate: Rate,
+  hazards: Hazards,
+  better: Hull,
+  worse: Hull,
+  worry: Worry,
+) {
+  require Int(better) <= Int(worse)
+
+  claim Int(reply_to(rate, hazards, better, worry)) <= Int(reply_to(rate, hazards, worse, worry))
+  claim if reply_to(rate, hazards, better, worry).is_yes() {
+    reply_to(rate, hazards, worse, worry).is_yes()
+  }
+}
+
+// A captain hears two prices, and leaves if he likes neither.
+pub type Talks = open | refused(Rate) | agreed(Rate) | left
+
+pub data Offer {
+  ship: Ship,
+  slip: Slip,
+  hull: Hull,
+  worry: Worry,
+  is_inspected: Bool = false,
+  talks: Talks = :open,
+}
+
+fn Offer.hazards(self) -> Hazards { odds.hazards(@ship.passage, @slip.causes) }
+
+// Returns the expected claims for an average ship of her age.
+pub fn Offer.usual_cost(self) -> Percent { Percent.units(@hazards().average_cost(@ship.age)) }
+
+// Returns the expected claims for her own hull, which only an inspection should reveal.
+pub fn Offer.true_cost(self) -> Percent { Percent.units(@hazards().cost(@hull)) }
+
+pub fn Offer.hear(edit self, rate: Rate) -> Reply {
+  require @talks is :open | :refused(_)
+
+  reply = reply_to(rate, @hazards(), @hull, @worry)
+  @talks = if reply.is_yes() {
+    :agreed(rate)
+  } else if @talks is :open {
+    :refused(rate)
+  } else {
+    :left
+  }
+
+  reply
+}
+
+fn pick<T: Copy>(items: [T], edit rng: random.Rng) -> T { items[rng.below(items.size)] }
+
+fn draw_hull(age: Int, edit rng: random.Rng) -> Hull {
+  weights = odds.hulls_at_age(age).map(count => F64(count))
+  Hull.all[rng.weighted(weights) else panic("the weights are positive")]
+}
+
+// A captain who has been at the pumps is likelier to ask for cover against a leak.
+fn draw_causes(hull: Hull, edit rng: random.Rng) -> List<Cause> {
+  var causes: List<Cause> = [:storm]
+  if rng.chance(0.6) { causes.push(:pirates) }
+  if rng.chance(0.6) { causes.push(:fire) }
+  if rng.chance(0.2 + 0.15 * F64(Int(hull))) { causes.push(:leak) }
+  causes
+}
+
+const leaders: List<Insurer> = [:angerstein, :da_costa, :pell]
+
+pub fn draw(number: Int, name: Str, sails: Day, edit rng: random.Rng) -> Offer {
+  value = money.pounds(100 * rng.between(10, 40))
+  passage = Passage { lane: pick(Lane.all, edit rng), value, sails }
+  age = rng.between(2, 22)
+  hull = draw_hull(age, edit rng)
+
+  var slip = Slip(draw_causes(hull, edit rng))
+  for insurer in rng.sample(leaders, rng.between(1, 2)) {
+    if not slip.sign(Line { insurer, share: 5 * rng.between(2, 7) }) {
+      panic("two small lines fit on a slip")
+    }
+  }
+
+  ship = Ship { number, name, captain: pick(names.captains, edit rng), age, passage }
+  Offer { ship, slip, hull, worry: rng.between(125, 200) }
+}
