@@ -55,6 +55,7 @@ pub data Offer {
   slip: Slip,
   hull: Hull,
   worry: Worry,
+  luck: u64,
   is_inspected: Bool = false,
   talks: Talks = :open,
 }
@@ -114,5 +115,5 @@ pub fn draw(number: Int, name: Str, sails: Day, edit rng: random.Rng) -> Offer {
   }
 
   ship = Ship { number, name, captain: pick(names.captains, edit rng), age, passage }
-  Offer { ship, slip, hull, worry: rng.between(125, 200) }
+  Offer { ship, slip, hull, worry: rng.between(125, 200), luck: rng.next() }
 }

@@ -1,0 +1,138 @@
+// The state of a game, and all that the player can do to it. Nothing here reads or prints.
+import random
+import ./calendar { Day }
+import ./ledger { Ledger }
+import ./money { Pence, Rate }
+import ./names
+import ./offer { Offer, Reply }
+import ./policy { Share }
+import ./risk { Risk }
+import ./sea { Sea }
+
+pub const capital = money.pounds(3000)
+pub const inspection_fee = money.pounds(5)
+pub const inspections_per_week = 2
+const captains_per_week = 3
+
+// The lease on the table runs out on New Year's Day.
+pub const lease_end = 184
+
+pub type Refusal =
+  | not_at_table(Int)
+  | already_inspected
+  | no_time_to_inspect
+  | cannot_afford(Pence)
+  | price_is_agreed(Rate)
+  | no_price_agreed
+  | share_too_large(open: Int)
+
+pub type Ending = ruined | retired | served_the_lease
+
+// `rng` is only for the captains, so a seed brings the same ones whatever the player does.
+pub type Game {
+  pub readonly sea: Sea,
+  pub readonly today: Day = 0,
+  pub readonly offers: List<Offer> = [],
+  pub readonly inspections_left: Size = 0,
+  pub readonly risks: List<Risk> = [],
+  pub readonly ledger: Ledger,
+  has_retired: Bool = false,
+  rng: random.Rng,
+  ship_names: List<Text>,
+  captains_seen: Size = 0,
+}
+
+pub fn Game.new(seed: u64) -> Game {
+  var rng = random.new(seed), ship_names = copy names.ships
+  sea = Sea(edit rng)
+  rng.shuffle(edit ship_names)
+
+  var game = Game { sea, ledger: Ledger(capital), rng, ship_names }
+  game.seat_captains()
+  game
+}
+
+pub fn Game.is_open_for_business(self) -> Bool { @today < lease_end and not @has_retired }
+
+// Returns how the game ended, or none while it goes on.
+pub fn Game.ending(self) -> Ending? {
+  if @ledger.purse() < 0 { return :ruined }
+  if @is_open_for_business() or @risks.any(risk => risk.is_at_sea()) { return none }
+  if @has_retired { :retired } else { :served_the_lease }
+}
+
+// The player is at the table once a week.
+pub fn Game.is_sitting(self) -> Bool { @today % calendar.days_per_week == 0 and not @has_retired }
+
+fn Game.seat_captains(edit self) {
+  @inspections_left = inspections_per_week
+  for _ in 0..captains_per_week {
+    name = @ship_names[@captains_seen]
+    @captains_seen += 1
+    @offers.push(offer.draw(@captains_seen, name, @today + 1, edit @rng))
+  }
+}
+
+// Returns the position in `offers` of the captain whose ship has this number.
+fn Game.seat_of(self, number: Int) -> Int {
+  @offers.find_where(each => each.ship.number == number and each.talks != :left)
+    else fail Refusal.not_at_table(number)
+}
+
+fn Game.check_purse(self, cost: Pence) {
+  if cost > @ledger.purse() { fail Refusal.cannot_afford(cost) }
+}
+
+pub fn Game.inspect(edit self, number: Int) -> Offer {
+  claim if fails { identical(self, old self) }
+
+  seat = @seat_of(number)
+  if @offers[seat].is_inspected { fail Refusal.already_inspected }
+  if @inspections_left == 0 { fail Refusal.no_time_to_inspect }
+  @check_purse(inspection_fee)
+
+  @inspections_left -= 1
+  @ledger.post(@today, :inspection, inspection_fee)
+  @offers[seat].is_inspected = true
+  @offers[seat]
+}
+
+pub fn Game.quote(edit self, number: Int, rate: Rate) -> (Offer, Reply) {
+  claim if fails { identical(self, old self) }
+
+  seat = @seat_of(number)
+  if @offers[seat].talks is :agreed(agreed) { fail Refusal.price_is_agreed(agreed) }
+  reply = @offers[seat].hear(rate)
+  (@offers[seat], reply)
+}
+
+pub fn Game.sign(edit self, number: Int, share: Share) -> Risk {
+  claim if fails { identical(self, old self) }
+
+  seat = @seat_of(number)
+  :agreed(rate) = @offers[seat].talks else fail Refusal.no_price_agreed
+  signed = risk.underwrite(@offers[seat], rate, share, @sea)
+    else fail Refusal.share_too_large(@offers[seat].slip.open_share())
+
+  _ = @offers.remove(seat)
+  @ledger.post(@today, :premium, signed.premium)
+  @risks.push(signed)
+  signed
+}
+
+// Gives up the table. The ships that are at sea still have to be waited for.
+pub fn Game.retire(edit self) {
+  @has_retired = true
+  @offers.clear()
+}
+
+// Moves on a day, and pays the claims for any ships that there's news of.
+pub fn Game.pass_day(edit self) {
+  @today += 1
+  @offers.clear()
+  for edit held in @risks {
+    if held.settle(@today) is some(amount) { @ledger.post(@today, :claim_paid, amount) }
+  }
+
+  if @is_sitting() and @is_open_for_business() { @seat_captains() }
+}

@@ -1,0 +1,73 @@
+// A ship that the player has signed for. Her fate is private to this module until news of her
+// comes.
+import ./calendar { Day }
+import ./money { Pence, Rate }
+import ./offer { Offer, Ship }
+import ./policy { Line, Payment, Policy, Share }
+import ./sea { Sea }
+import ./voyage { Hull, Voyage }
+
+// What's known once she's home or lost.
+pub data Outcome { hull: Hull, voyage: Voyage, payments: List<Payment> }
+
+pub fn Outcome.player_pays(self) -> Pence { policy.paid_by(@payments, :player) }
+
+pub type Risk {
+  pub readonly ship: Ship,
+  pub readonly policy: Policy,
+  pub readonly signed_share: Share,
+  pub readonly premium: Pence,
+  pub readonly inspected_hull: Hull?,
+  pub readonly outcome: Outcome?,
+  hull: Hull,
+  voyage: Voyage,
+}
+
+fn part_of(value: Pence, share: Int) -> Pence { value * share / 100 }
+
+// Signs for a share and sends her to sea. Returns none if the slip hasn't that much room.
+pub fn underwrite(offer: Offer, rate: Rate, share: Share, sea: Sea) -> Risk? {
+  claim (result is none) == (share > offer.slip.open_share())
+
+  var slip = copy offer.slip
+  if not slip.sign(Line { insurer: :player, share }) { return none }
+
+  Risk {
+    ship: offer.ship,
+    policy: slip.close(:vandeput),
+    signed_share: share,
+    premium: money.price(part_of(offer.ship.passage.value, share), rate),
+    inspected_hull: if offer.is_inspected { offer.hull } else { none },
+    outcome: none,
+    hull: offer.hull,
+    voyage: voyage.sail(sea, offer.ship.passage, offer.hull, offer.luck),
+  }
+}
+
+pub fn Risk.is_at_sea(self) -> Bool { @outcome is none }
+
+// Returns the most that the player could still have to pay for her.
+pub fn Risk.exposure(self) -> Pence {
+  if @is_at_sea() { part_of(@ship.passage.value, @policy.share_of(:player)) } else { 0 }
+}
+
+// Settles the policy if news of her has come, and then returns what the player has to pay.
+pub fn Risk.settle(edit self, today: Day) -> Pence? {
+  // A policy is settled when the news comes, and only once.
+  claim (result is not none) == (old @outcome is none and today >= @voyage.news_day)
+  claim if result is none { identical(self, old self) }
+
+  // The player pays their part of the settlement for this voyage's losses.
+  claim if result is some(amount) {
+    @outcome is some(outcome)
+      and outcome.payments == @policy.settle(@voyage.losses())
+      and amount == policy.paid_by(outcome.payments, :player)
+  }
+
+  if not @is_at_sea() or today < @voyage.news_day { return none }
+
+  outcome = Outcome { hull: @hull, voyage: @voyage, payments: @policy.settle(@voyage.losses()) }
+  amount = outcome.player_pays()
+  @outcome = outcome
+  amount
+}
