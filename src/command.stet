@@ -1,0 +1,75 @@
+// Reads what the player types.
+import ./money { Percent, Rate }
+import ./policy { Share }
+
+pub type Command =
+  | inspect(Int)
+  | quote(Int, Rate)
+  | sign(Int, Share)
+  | next
+  | offers
+  | help
+  | retire
+  | quit
+
+pub type Mistake = unknown_word | usage(Verb) | bad_number | bad_rate | bad_share
+
+pub table Verb | form: Str      | purpose: Str {
+  inspect      | "inspect N"    | "go over the hull of ship N"
+  quote        | "quote N RATE" | "name your price, as a percentage of what you'd insure"
+  sign         | "sign N SHARE" | "take that percentage of her risk, at the agreed price"
+  next         | "next"         | "let a week go by"
+  offers       | "offers"       | "see who's at your table"
+  help         | "help"         | "see this list"
+  retire       | "retire"       | "take no more risks, and wait for your ships"
+  quit         | "quit"         | "leave at once"
+}
+
+// Any word can be shortened, and the first that matches is meant. Those that end the game can't.
+fn find_verb(word: Str) -> Verb? {
+  Verb.all.first_where(verb => {
+    if verb is :retire | :quit { verb.name == word } else { verb.name.starts_with(word) }
+  })
+}
+
+fn parse_number(word: Str) -> Int { word.to_int() else fail Mistake.bad_number }
+
+fn parse_rate(word: Str) -> Rate {
+  percent = Percent.read(word.trim_suffix("%")) else fail Mistake.bad_rate
+  Rate.of(percent) else fail Mistake.bad_rate
+}
+
+fn parse_share(word: Str) -> Share {
+  percent = word.trim_suffix("%").to_int() else fail Mistake.bad_share
+  Share.of(percent) else fail Mistake.bad_share
+}
+
+// Returns none for a blank line.
+pub fn parse(line: Str) -> Command? {
+  lowered = line.lower_ascii()
+  words = lowered.words().list()
+  verb = find_verb(try words.first()) else fail Mistake.unknown_word
+  if words.size != verb.form.words().count() { fail Mistake.usage(verb) }
+
+  match verb {
+    :inspect => :inspect(parse_number(words[1]))
+    :quote => :quote(parse_number(words[1]), parse_rate(words[2]))
+    :sign => :sign(parse_number(words[1]), parse_share(words[2]))
+    :next => :next
+    :offers => :offers
+    :help => :help
+    :retire => :retire
+    :quit => :quit
+  }
+}
+
+expect parse("  Quote 12  7.5% ") == :quote(12, 7.5)
+expect parse("q 1 100") == :quote(1, 100)
+expect parse("s 3 25%") == :sign(3, 25)
+expect parse(" ") is none
+expect parse("quit") == :quit
+expect parse(each("r", "qui", "dance")) fails :unknown_word
+expect parse(each("sign 3", "sign 3 4 5")) fails :usage(:sign)
+expect parse("inspect 99999999999999999999") fails :bad_number
+expect parse("quote 1 {each("0", "-1", "100.1", "7.55", "ten", "%")}") fails :bad_rate
+expect parse("sign 1 {each("0", "-5", "101", "2.5")}") fails :bad_share

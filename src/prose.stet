@@ -1,0 +1,45 @@
+// Lays out text for a terminal of 80 columns. Every result ends with a line break.
+import unicode
+import unicode/wrapping
+
+const width = 78
+
+fn wrap(text: Str, first_indent: Str, indent: Str) -> Text {
+  rows = wrapping.at_spaces(text, F64(width - indent.size), word => F64(word.char_count()))
+  var page = ""
+  for at, row in rows {
+    page.add("{if at == 0 { first_indent } else { indent }}{row}\n")
+  }
+
+  page
+}
+
+pub fn paragraph(text: Str) -> Text { wrap(text, "", "") }
+
+// Puts a label in the margin, with the text hanging beside it.
+pub fn labeled(label: Str, text: Str) -> Text {
+  wrap(text, "{label.pad_start(6)}  ", " ".repeat(8))
+}
+
+pub fn heading(title: Str, rule: Str) -> Text {
+  "\n{rule}{rule} {title} {rule.repeat(width - 4 - title.char_count())}\n"
+}
+
+// `alignments` has an l or an r for each column.
+pub fn columns(rows: [List<Text>], alignments: Str) -> Text {
+  sides: List<unicode.Align> =
+    alignments.bytes.map(side => if side == 'r' { :right } else { :left })
+  var page = ""
+  for row in unicode.format_table(rows, sides).lines() { page.add("  {row}\n") }
+  page
+}
+
+// Joins items as in "storm, fire and leak".
+pub fn series(items: [Text]) -> Text {
+  if items.size <= 1 { return items.join("") }
+  "{items[..items.size - 1].join(", ")} and {items[items.size - 1]}"
+}
+
+expect series(["a"]) == "a" and series(["a", "b", "c"]) == "a, b and c"
+expect labeled("7", "word ".repeat(15)) == "     7  {"word ".repeat(13)}word\n        word\n"
+expect columns([["a", "£1"], ["bb", "£20"]], "lr") == "  a    £1\n  bb  £20\n"

@@ -1,0 +1,63 @@
+// Turns each line that the player types into the lines that answer it.
+import ./calendar
+import ./command { Command, Mistake }
+import ./game { Game, Refusal }
+import ./money
+import ./prose { paragraph }
+import ./table_talk
+
+pub type Session { pub readonly game: Game, has_quit: Bool = false }
+
+pub fn Session.new(seed: u64) -> Session { Session { game: Game(seed) } }
+
+pub fn Session.is_over(self) -> Bool { @has_quit or @game.ending() is not none }
+
+pub fn Session.answer(edit self, line: Str) -> Text {
+  order = (command.parse(line) catch e { return table_talk.mistake(e) }) else return ""
+  @obey(order) catch e { table_talk.refusal(e) }
+}
+
+fn Session.obey(edit self, order: Command) -> Text {
+  match order {
+    :inspect(number) => table_talk.inspection(@game.inspect(number))
+    :quote(number, rate) => {
+      (offer, reply) = @game.quote(number, rate)
+      table_talk.reply(offer, rate, reply)
+    }
+    :sign(number, share) => table_talk.signature(@game.sign(number, share))
+    :next => @wait()
+    :offers => table_talk.offers(@game)
+    :help => table_talk.help()
+    :retire => {
+      @game.retire()
+      paragraph("You give up your table, and wait for the last of your ships.") + @wait()
+    }
+    :quit => {
+      @has_quit = true
+      paragraph("You pay for your coffee and slip out.")
+    }
+  }
+}
+
+// Lets the days go by until the next sitting, or the end of the game.
+fn Session.wait(edit self) -> Text {
+  while @game.ending() is none {
+    @game.pass_day()
+    if @game.is_sitting() and @game.ending() is none { return @sitting() }
+  }
+
+  paragraph("The game is over, and your purse holds {money.text(@game.ledger.purse())}.")
+}
+
+pub fn Session.sitting(self) -> Text {
+  at_sea = @game.risks.filter(risk => risk.is_at_sea())
+  var page = prose.heading(calendar.long_text(@game.today), "=")
+  page += paragraph(
+    "Your purse holds {money.text(@game.ledger.purse())}. You have "
+      + "{money.text(at_sea.sum(risk => risk.exposure()))} at risk, with "
+      + "{at_sea.size.with_noun("ship", "ships")} at sea."
+  )
+
+  if @game.is_open_for_business() { return page + "\n" + table_talk.offers(@game) }
+  page + paragraph("Your lease is up, and all that's left is to wait for your ships.")
+}
