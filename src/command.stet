@@ -8,6 +8,8 @@ pub type Command =
   | sign(Int, Share)
   | next
   | offers
+  | book
+  | log(Int)
   | help
   | retire
   | quit
@@ -20,6 +22,8 @@ pub table Verb | form: Str      | purpose: Str {
   sign         | "sign N SHARE" | "take that percentage of her risk, at the agreed price"
   next         | "next"         | "let a week go by"
   offers       | "offers"       | "see who's at your table"
+  book         | "book"         | "list your ships at sea"
+  log          | "log N"        | "read a ship's policy, and her log once there's news"
   help         | "help"         | "see this list"
   retire       | "retire"       | "take no more risks, and wait for your ships"
   quit         | "quit"         | "leave at once"
@@ -57,6 +61,8 @@ pub fn parse(line: Str) -> Command? {
     :sign => :sign(parse_number(words[1]), parse_share(words[2]))
     :next => :next
     :offers => :offers
+    :book => :book
+    :log => :log(parse_number(words[1]))
     :help => :help
     :retire => :retire
     :quit => :quit

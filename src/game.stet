@@ -19,6 +19,7 @@ pub const lease_end = 184
 
 pub type Refusal =
   | not_at_table(Int)
+  | not_in_book(Int)
   | already_inspected
   | no_time_to_inspect
   | cannot_afford(Pence)
@@ -77,6 +78,11 @@ fn Game.seat_captains(edit self) {
 fn Game.seat_of(self, number: Int) -> Int {
   @offers.find_where(each => each.ship.number == number and each.talks != :left)
     else fail Refusal.not_at_table(number)
+}
+
+// Returns the position in `risks` of the ship that has this number.
+pub fn Game.page_of(self, number: Int) -> Int {
+  @risks.find_where(each => each.ship.number == number) else fail Refusal.not_in_book(number)
 }
 
 fn Game.check_purse(self, cost: Pence) {

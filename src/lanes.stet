@@ -5,18 +5,18 @@ pub const rows = 3
 
 // Columns run from west to east, and rows from north to south. `piracy` is a ship's chance of being
 // taken on each day there.
-pub table Waters | label: Str    | title: Str          | column: Int | row: Int | piracy: F64 {
-  banks          | "Grand Banks" | "the Grand Banks"   | 0           | 0        | 0.0
-  rockall        | "Rockall"     | "the Rockall seas"  | 1           | 0        | 0.0
-  north_sea      | "North Sea"   | "the North Sea"     | 2           | 0        | 0.0005
-  baltic         | "Baltic"      | "the Baltic"        | 3           | 0        | 0.0005
-  sargasso       | "Sargasso"    | "the Sargasso"      | 0           | 1        | 0.0005
-  soundings      | "Soundings"   | "the Soundings"     | 1           | 1        | 0.0
-  channel        | "Channel"     | "the Channel"       | 2           | 1        | 0.0
-  caribbean      | "Caribbean"   | "the Caribbean"     | 0           | 2        | 0.0035
-  azores         | "Azores"      | "the Azores"        | 1           | 2        | 0.001
-  biscay         | "Biscay"      | "the Bay of Biscay" | 2           | 2        | 0.001
-  levant         | "Levant"      | "the Levant"        | 3           | 2        | 0.003
+pub table Waters | label: Str    | place: Str             | column: Int | row: Int | piracy: F64 {
+  banks          | "Grand Banks" | "on the Grand Banks"   | 0           | 0        | 0.0
+  rockall        | "Rockall"     | "off Rockall"          | 1           | 0        | 0.0
+  north_sea      | "North Sea"   | "in the North Sea"     | 2           | 0        | 0.0005
+  baltic         | "Baltic"      | "in the Baltic"        | 3           | 0        | 0.0005
+  sargasso       | "Sargasso"    | "in the Sargasso"      | 0           | 1        | 0.0005
+  soundings      | "Soundings"   | "in the Soundings"     | 1           | 1        | 0.0
+  channel        | "Channel"     | "in the Channel"       | 2           | 1        | 0.0
+  caribbean      | "Caribbean"   | "in the Caribbean"     | 0           | 2        | 0.0035
+  azores         | "Azores"      | "off the Azores"       | 1           | 2        | 0.001
+  biscay         | "Biscay"      | "in the Bay of Biscay" | 2           | 2        | 0.001
+  levant         | "Levant"      | "in the Levant"        | 3           | 2        | 0.003
 }
 
 pub fn waters_at(column: Int, row: Int) -> Waters? {

@@ -18,7 +18,7 @@ pub fn price(sum: Pence, rate: Rate) -> Pence {
   sum * rate.units / 1000
 }
 
-// Writes an amount such as "£1,250 3s 6d", and leaves out shillings and pence that are zero.
+// Writes an amount such as "£1,250 3s 6d", and leaves off any zeros at the end.
 pub fn text(amount: Int) -> Text {
   whole = amount.abs()
   shillings = whole % pence_per_pound / pence_per_shilling
@@ -26,7 +26,7 @@ pub fn text(amount: Int) -> Text {
 
   var words = if amount < 0 { "-" } else { "" }
   words.add("£{(whole / pence_per_pound).with_commas()}")
-  if shillings > 0 { words.add(" {shillings}s") }
+  if shillings > 0 or pence > 0 { words.add(" {shillings}s") }
   if pence > 0 { words.add(" {pence}d") }
   words
 }
@@ -36,7 +36,7 @@ pub fn percent(rate: Percent) -> Text { "{rate.text().without_trailing_zeros()}%
 expect text(0) == "£0"
 expect text(pounds(1250) + 42) == "£1,250 3s 6d"
 expect text(-239) == "-£0 19s 11d"
-expect text(241) == "£1 1d"
+expect text(241) == "£1 0s 1d"
 expect price(pounds(200), 7.5) == pounds(15)
 expect price(999, 0.1) == 0
 expect percent(7.5) == "7.5%" and percent(10) == "10%"

@@ -4,11 +4,39 @@ import unicode/wrapping
 
 const width = 78
 
+// Stands for a space that a line mustn't break at.
+const glue = "~"
+const stops = ascii_set(".,")
+
+fn is_number(word: Str) -> Bool { word.to_u64() is not none }
+
+fn is_small_change(word: Str) -> Bool {
+  bare = word.trim_chars(stops)
+  (bare.ends_with("s") or bare.ends_with("d")) and is_number(bare[..bare.size - 1])
+}
+
+// Keeps "£40 2s 6d", "8 Sep" and "No. 4" in one piece.
+fn glued(text: Str) -> Text {
+  words = text.split(' ').list()
+  var joined = ""
+  for at, word in words {
+    if at > 0 {
+      before = words[at - 1]
+      is_glued = is_small_change(word) or is_number(before) or before.ends_with("No.")
+      joined.add(if is_glued { glue } else { " " })
+    }
+
+    joined.add(word)
+  }
+
+  joined
+}
+
 fn wrap(text: Str, first_indent: Str, indent: Str) -> Text {
-  rows = wrapping.at_spaces(text, F64(width - indent.size), word => F64(word.char_count()))
+  rows = wrapping.at_spaces(glued(text), F64(width - indent.size), word => F64(word.char_count()))
   var page = ""
   for at, row in rows {
-    page.add("{if at == 0 { first_indent } else { indent }}{row}\n")
+    page.add("{if at == 0 { first_indent } else { indent }}{row.replace(glue, " ")}\n")
   }
 
   page
@@ -43,3 +71,4 @@ pub fn series(items: [Text]) -> Text {
 expect series(["a"]) == "a" and series(["a", "b", "c"]) == "a, b and c"
 expect labeled("7", "word ".repeat(15)) == "     7  {"word ".repeat(13)}word\n        word\n"
 expect columns([["a", "£1"], ["bb", "£20"]], "lr") == "  a    £1\n  bb  £20\n"
+expect paragraph("{"x".repeat(70)} £40 2s 6d.") == "{"x".repeat(70)}\n£40 2s 6d.\n"

@@ -3,6 +3,7 @@ import ./calendar
 import ./command { Command, Mistake }
 import ./game { Game, Refusal }
 import ./money
+import ./news
 import ./prose { paragraph }
 import ./table_talk
 
@@ -27,6 +28,8 @@ fn Session.obey(edit self, order: Command) -> Text {
     :sign(number, share) => table_talk.signature(@game.sign(number, share))
     :next => @wait()
     :offers => table_talk.offers(@game)
+    :book => news.book(@game)
+    :log(number) => news.papers(@game.risks[@game.page_of(number)], @game.today)
     :help => table_talk.help()
     :retire => {
       @game.retire()
@@ -41,12 +44,14 @@ fn Session.obey(edit self, order: Command) -> Text {
 
 // Lets the days go by until the next sitting, or the end of the game.
 fn Session.wait(edit self) -> Text {
+  var page = ""
   while @game.ending() is none {
     @game.pass_day()
-    if @game.is_sitting() and @game.ending() is none { return @sitting() }
+    page += news.of_today(@game)
+    if @game.is_sitting() and @game.ending() is none { return page + @sitting() }
   }
 
-  paragraph("The game is over, and your purse holds {money.text(@game.ledger.purse())}.")
+  page + paragraph("The game is over, and your purse holds {money.text(@game.ledger.purse())}.")
 }
 
 pub fn Session.sitting(self) -> Text {

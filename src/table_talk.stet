@@ -129,6 +129,7 @@ pub fn signature(risk: Risk) -> Text {
 pub fn refusal(reason: Refusal) -> Text {
   paragraph(match reason {
     :not_at_table(number) => "No. {number} isn't at your table. \"offers\" shows who is."
+    :not_in_book(number) => "You haven't signed for No. {number}. \"book\" lists your ships."
     :already_inspected => "You've been over her already. \"offers\" shows what you found."
     :no_time_to_inspect => "You have no time for another inspection this week."
     :cannot_afford(cost) => "That costs {money.text(cost)}, which is more than you have."

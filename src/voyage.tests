@@ -1,4 +1,4 @@
-import ./sea { Storm }
+import ./staged { tempest_in_biscay }
 
 const to_lisbon = Passage { lane: :lisbon, value: 240_000, sails: 1 }
 
@@ -8,11 +8,6 @@ fn fleet(sea: Sea, passage: Passage, hull: Hull) -> List<Voyage> {
 
 fn storm_losses(voyages: [Voyage]) -> Int {
   voyages.count(voyage => voyage.losses().any(loss => loss.cause == :storm))
-}
-
-fn tempest_in_biscay() -> Sea {
-  tempest = Weather { wind: :tempest, storm: Storm { number: 0, peak: :tempest } }
-  Sea.fair().with_spell(tempest, :biscay, 5, 3)
 }
 
 test "with a fair wind, an unharmed ship sails her route and is home early" {

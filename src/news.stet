@@ -1,0 +1,145 @@
+// Tells the player what has become of their ships.
+import ./calendar { Day }
+import ./game { Game }
+import ./money
+import ./policy { Loss }
+import ./prose { labeled, paragraph }
+import ./risk { Outcome, Risk }
+import ./table_talk { causes_text }
+import ./voyage { Entry }
+
+fn weather_text(entry: Entry) -> Text {
+  storm = entry.weather.storm else return if entry.weather.wind == :calm { "calm" } else { "fair" }
+  if entry.weather.wind == storm.peak { storm.title() } else { "the edge of {storm.title()}" }
+}
+
+fn mishap_text(entry: Entry, loss: Loss, is_fatal: Bool) -> Text {
+  what = match (loss.cause, is_fatal) {
+    (:storm, true) => "went down in {weather_text(entry)}"
+    (:storm, false) if entry.day % 2 == 0 => "lost a mast in {weather_text(entry)}"
+    (:storm, false) => "threw cargo overboard in {weather_text(entry)}"
+    (:pirates, _) => "was taken by pirates"
+    (:fire, true) => "burned to the waterline"
+    (:fire, false) => "had a fire in her hold"
+    (:leak, true) => "opened her seams and sank"
+    (:leak, false) => "sprang a leak that spoiled her cargo"
+  }
+
+  "On {calendar.text(entry.day)}, {entry.waters.place}, she {what}, a loss of "
+    + "{money.text(loss.amount)}."
+}
+
+fn story(risk: Risk, outcome: Outcome) -> Text {
+  voyage = outcome.voyage
+  name = "The {risk.ship.name} (No. {risk.ship.number})"
+  lane = risk.ship.passage.lane.title
+  days_late = voyage.news_day - risk.ship.passage.due()
+  lateness = if days_late > 0 { ", {days_late.with_noun("day", "days")} late" } else { "" }
+
+  var sentences: List<Text> = [
+    if voyage.is_lost {
+      "{name} is LOST on the {lane} voyage."
+    } else if voyage.losses().is_empty() {
+      "{name} is safe home from {lane}{lateness}."
+    } else {
+      "{name} limps home from {lane}{lateness}."
+    },
+  ]
+
+  for at, entry in voyage.log {
+    loss = entry.loss else continue
+    sentences.push(mishap_text(entry, loss, voyage.is_lost and at == voyage.log.size - 1))
+    if not risk.policy.causes.has(loss.cause) {
+      sentences.push("Her policy doesn't name {loss.cause.name}, so the owner bears that.")
+    }
+  }
+
+  covered = outcome.payments.sum(payment => payment.amount)
+  if covered > 0 {
+    sentences.push(
+      "Her underwriters owe {money.text(covered)}, and you pay {money.text(outcome.player_pays())}."
+    )
+  }
+
+  sentences.join(" ")
+}
+
+// Returns the news that came today, which is empty on most days.
+pub fn of_today(game: Game) -> Text {
+  var page = ""
+  for risk in game.risks {
+    outcome = risk.outcome else continue
+    if outcome.voyage.news_day == game.today {
+      page += labeled(calendar.text(game.today), story(risk, outcome))
+    }
+  }
+
+  page
+}
+
+fn whereabouts(risk: Risk, today: Day) -> Text {
+  passage = risk.ship.passage
+  if today < passage.sails { return "in port" }
+  if passage.reckoning(today) is some(waters) { return Text(waters.label) }
+  if today == passage.due() { "due today" } else { "overdue" }
+}
+
+pub fn book(game: Game) -> Text {
+  at_sea = game.risks.filter(risk => risk.is_at_sea())
+  if at_sea.is_empty() { return paragraph("You have no ships at sea.") }
+
+  var rows: List<List<Text>> = [["No.", "Ship", "Lane", "Hull", "Due", "Reckoned", "At risk"]]
+  for risk in at_sea {
+    rows.push([
+      "{risk.ship.number}",
+      risk.ship.name,
+      risk.ship.passage.lane.title,
+      risk.inspected_hull?.name else "?",
+      calendar.text(risk.ship.passage.due()),
+      whereabouts(risk, game.today),
+      money.text(risk.exposure()),
+    ])
+  }
+
+  prose.columns(rows, "rlllrlr")
+}
+
+// Days in a row that have the same waters and weather share a line.
+fn log_rows(log: [Entry]) -> List<List<Text>> {
+  var rows = List<List<Text>>()
+  for days in log.chunks_by(entry => (entry.waters, entry.weather)) {
+    first = days[0]
+    rows.push([
+      calendar.text(first.day),
+      days.size.with_noun("day", "days"),
+      first.waters.label,
+      weather_text(first),
+      if days.any(entry => entry.loss is not none) { "(loss)" } else { "" },
+    ])
+  }
+
+  rows
+}
+
+// Returns a ship's policy, and her log and settlement once they're known.
+pub fn papers(risk: Risk, today: Day) -> Text {
+  passage = risk.ship.passage
+  terms = paragraph(
+    "The {risk.ship.name}, to {passage.lane.title}, worth {money.text(passage.value)} and insured "
+      + "against {causes_text(risk.policy.causes)}. You signed for {risk.signed_share}%, at a "
+      + "premium of {money.text(risk.premium)}."
+  )
+
+  var lines = List<List<Text>>()
+  for line in risk.policy.lines { lines.push([line.insurer.title, "{line.share}%"]) }
+  outcome = risk.outcome else return terms
+    + prose.columns(lines, "lr")
+    + paragraph("There's no word of her yet. By your reckoning: {whereabouts(risk, today)}.")
+
+  for at, payment in outcome.payments { lines[at].push("paid {money.text(payment.amount)}") }
+  terms
+    + prose.columns(lines, "lrl")
+    + paragraph("Her hull was {outcome.hull.name}, and her voyage went like this:")
+    + prose.columns(log_rows(outcome.voyage.log), "rllll")
+    + paragraph(story(risk, outcome))
+}
