@@ -9,6 +9,7 @@ pub type Command =
   | next
   | offers
   | book
+  | chart
   | log(Int)
   | help
   | retire
@@ -23,6 +24,7 @@ pub table Verb | form: Str      | purpose: Str {
   next         | "next"         | "let a week go by"
   offers       | "offers"       | "see who's at your table"
   book         | "book"         | "list your ships at sea"
+  chart        | "chart"        | "see the storms, the lanes, and where your money is"
   log          | "log N"        | "read a ship's policy, and her log once there's news"
   help         | "help"         | "see this list"
   retire       | "retire"       | "take no more risks, and wait for your ships"
@@ -62,6 +64,7 @@ pub fn parse(line: Str) -> Command? {
     :next => :next
     :offers => :offers
     :book => :book
+    :chart => :chart
     :log => :log(parse_number(words[1]))
     :help => :help
     :retire => :retire

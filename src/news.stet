@@ -5,6 +5,7 @@ import ./money
 import ./policy { Loss }
 import ./prose { labeled, paragraph }
 import ./risk { Outcome, Risk }
+import ./storms
 import ./table_talk { causes_text }
 import ./voyage { Entry }
 
@@ -65,12 +66,24 @@ fn story(risk: Risk, outcome: Outcome) -> Text {
 }
 
 // Returns the news that came today, which is empty on most days.
-pub fn of_today(game: Game) -> Text {
+pub fn of_day(risks: [Risk], today: Day) -> Text {
   var page = ""
-  for risk in game.risks {
+  for risk in risks {
     outcome = risk.outcome else continue
-    if outcome.voyage.news_day == game.today {
-      page += labeled(calendar.text(game.today), story(risk, outcome))
+    if outcome.voyage.news_day == today {
+      page += labeled(calendar.text(today), story(risk, outcome))
+    }
+  }
+
+  if page.is_empty() { return page }
+
+  for storm, toll in storms.tolls(risks) {
+    if toll.last_news == today and toll.struck.size > 1 {
+      page += labeled(
+        "!!",
+        "The {prose.series(toll.struck)} were struck by the same storm. {storm.title()} has cost "
+          + "you {money.text(toll.cost)} so far.",
+      )
     }
   }
 

@@ -27,3 +27,13 @@ test "a ship is reckoned along her lane, and is overdue the day after she's due"
   expect [0, 1, 8, 17, 18, 19].map(day => whereabouts(risk, day))
     == ["in port", "Channel", "Biscay", "Channel", "due today", "overdue"]
 }
+
+test "the news says when two losses were the same storm" {
+  first = settled(1, :lisbon, [:storm], :wrecked_by_storm)
+  second = settled(2, :smyrna, [:storm], :wrecked_by_storm)
+  day = second.outcome?.voyage.news_day else panic("she's settled")
+  expect not flat(of_day([second], day)).contains("same storm")
+  expect flat(of_day([first, second], day)).ends_with(
+    "The No1 and No2 were struck by the same storm. St Swithin's tempest has cost you £500 so far."
+  )
+}

@@ -1,5 +1,6 @@
 // Turns each line that the player types into the lines that answer it.
 import ./calendar
+import ./chart
 import ./command { Command, Mistake }
 import ./game { Game, Refusal }
 import ./money
@@ -29,6 +30,7 @@ fn Session.obey(edit self, order: Command) -> Text {
     :next => @wait()
     :offers => table_talk.offers(@game)
     :book => news.book(@game)
+    :chart => chart.draw(@game.sea, @game.risks, @game.today)
     :log(number) => news.papers(@game.risks[@game.page_of(number)], @game.today)
     :help => table_talk.help()
     :retire => {
@@ -47,7 +49,7 @@ fn Session.wait(edit self) -> Text {
   var page = ""
   while @game.ending() is none {
     @game.pass_day()
-    page += news.of_today(@game)
+    page += news.of_day(@game.risks, @game.today)
     if @game.is_sitting() and @game.ending() is none { return page + @sitting() }
   }
 
@@ -63,6 +65,9 @@ pub fn Session.sitting(self) -> Text {
       + "{at_sea.size.with_noun("ship", "ships")} at sea."
   )
 
+  weather = chart.weather_report(@game.sea, @game.risks, @game.today)
+  if not weather.is_empty() { page += "\n" + weather }
+
   if @game.is_open_for_business() { return page + "\n" + table_talk.offers(@game) }
-  page + paragraph("Your lease is up, and all that's left is to wait for your ships.")
+  page + "\n" + paragraph("Your lease is up, and all that's left is to wait for your ships.")
 }

@@ -17,7 +17,7 @@ pub fn tempest_in_biscay() -> Sea {
 // if her lane crosses Biscay.
 pub fn signed(number: Int, lane: Lane, causes: [Cause], luck: u64) -> Risk {
   passage = Passage { lane, value: money.pounds(1000), sails: 1 }
-  ship = Ship { number, name: "Amity", captain: "Vane", age: 10, passage }
+  ship = Ship { number, name: "No{number}", captain: "Vane", age: 10, passage }
   offer = Offer { ship, slip: Slip(causes), hull: :worn, worry: 150, luck }
   risk.underwrite(offer, 10, 25, tempest_in_biscay()) else panic("the slip is empty")
 }

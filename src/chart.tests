@@ -1,0 +1,24 @@
+import ./staged { flat, signed, tempest_in_biscay }
+
+fn three_ships() -> List<Risk> {
+  [signed(1, :lisbon, [:storm], 0), signed(2, :smyrna, [:storm], 0), signed(3, :riga, [:storm], 0)]
+}
+
+test "the chart shows the storm, and the money that's in it" {
+  rows = draw(tempest_in_biscay(), three_ships(), 7).lines()
+  expect rows[3].contains("| 1 ship £250      |")
+  expect rows[9..12] == [
+    "| Caribbean        | Azores           | Biscay           | Levant           |",
+    "|                  |                  | @@@ TEMPEST @@@  |                  |",
+    "|                  |                  | 2 ships £500     |                  |",
+  ]
+}
+
+test "the weekly report names the ships that a storm caught" {
+  caught = "By your reckoning it caught the No1 and No2 this week, with £500 of yours aboard."
+  expect flat(weather_report(tempest_in_biscay(), three_ships(), 7))
+    == "Storm St Swithin's tempest is blowing in the Bay of Biscay. {caught}"
+  expect flat(weather_report(tempest_in_biscay(), three_ships(), 10))
+    == "Storm St Swithin's tempest has blown itself out. {caught}"
+  expect weather_report(tempest_in_biscay(), three_ships(), each(0, 4, 14)) == ""
+}
