@@ -6,6 +6,7 @@ pub type Command =
   | inspect(Int)
   | quote(Int, Rate)
   | sign(Int, Share)
+  | pass(Int)
   | next
   | offers
   | book
@@ -21,6 +22,7 @@ pub table Verb | form: Str      | purpose: Str {
   inspect      | "inspect N"    | "go over the hull of ship N"
   quote        | "quote N RATE" | "name your price, as a percentage of what you'd insure"
   sign         | "sign N SHARE" | "take that percentage of her risk, at the agreed price"
+  pass         | "pass N"       | "pay old Quill to take an overdue ship off your hands"
   next         | "next"         | "let a week go by"
   offers       | "offers"       | "see who's at your table"
   book         | "book"         | "list your ships at sea"
@@ -61,6 +63,7 @@ pub fn parse(line: Str) -> Command? {
     :inspect => :inspect(parse_number(words[1]))
     :quote => :quote(parse_number(words[1]), parse_rate(words[2]))
     :sign => :sign(parse_number(words[1]), parse_share(words[2]))
+    :pass => :pass(parse_number(words[1]))
     :next => :next
     :offers => :offers
     :book => :book

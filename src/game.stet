@@ -2,6 +2,7 @@
 import random
 import ./calendar { Day }
 import ./ledger { Ledger }
+import ./market
 import ./money { Pence, Rate }
 import ./names
 import ./offer { Offer, Reply }
@@ -26,6 +27,9 @@ pub type Refusal =
   | price_is_agreed(Rate)
   | no_price_agreed
   | share_too_large(open: Int)
+  | not_overdue(due: Day)
+  | already_passed
+  | already_settled
 
 pub type Ending = ruined | retired | served_the_lease
 
@@ -124,6 +128,27 @@ pub fn Game.sign(edit self, number: Int, share: Share) -> Risk {
   @ledger.post(@today, :premium, signed.premium)
   @risks.push(signed)
   signed
+}
+
+pub fn Game.price_to_pass(self, held: Risk) -> Pence {
+  rate = market.overdue_rate(@sea, held.ship.passage, held.ship.age, held.policy.causes, @today)
+  money.price(held.exposure(), rate)
+}
+
+pub fn Game.pass_on(edit self, number: Int) -> Risk {
+  claim if fails { identical(self, old self) }
+
+  page = @page_of(number)
+  held = @risks[page]
+  if not held.is_at_sea() { fail Refusal.already_settled }
+  if held.passed_for is not none { fail Refusal.already_passed }
+  if not held.is_overdue(@today) { fail Refusal.not_overdue(held.ship.passage.due()) }
+  price = @price_to_pass(held)
+  @check_purse(price)
+
+  @risks[page].pass_on(price)
+  @ledger.post(@today, :passing, price)
+  @risks[page]
 }
 
 // Gives up the table. The ships that are at sea still have to be waited for.

@@ -68,3 +68,33 @@ test "signing for everything at any price ends in ruin" {
 
   expect game.ending() == :ruined
 }
+
+test "only an overdue ship can be passed on, once, and at the price that's shown" {
+  var game = Game(1)
+  expect game.pass_on(1) fails :not_in_book(1)
+
+  // Sign a little of everything until a ship is overdue.
+  while not game.risks.any(held => held.is_overdue(game.today)) {
+    for each in copy game.offers {
+      _ = game.quote(each.ship.number, 0.1)
+      _ = game.sign(each.ship.number, 5)
+      expect game.pass_on(each.ship.number) fails :not_overdue(_)
+    }
+
+    game.pass_day()
+  }
+
+  late = game.risks.first_where(held => held.is_overdue(game.today)) else panic("one is overdue")
+  number = late.ship.number
+  price = game.price_to_pass(late)
+  purse = game.ledger.purse()
+  expect 0 < price <= late.exposure()
+
+  var poor = Game { ..game, ledger: Ledger(price - 1) }
+  expect poor.pass_on(number) fails Refusal.cannot_afford(_)
+
+  expect game.pass_on(number).passed_for == price and game.ledger.purse() == purse - price
+  expect game.pass_on(number) fails :already_passed
+  while game.risks[game.page_of(number)].is_at_sea() { game.pass_day() }
+  expect game.pass_on(number) fails :already_settled
+}

@@ -2,7 +2,7 @@
 import ./calendar { Day }
 import ./money { Pence }
 
-pub type Item = premium | claim_paid | inspection
+pub type Item = premium | claim_paid | inspection | passing
 pub data Posting { day: Day, item: Item, amount: Pence }
 
 fn Posting.gain(self) -> Int {

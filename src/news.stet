@@ -62,6 +62,20 @@ fn story(risk: Risk, outcome: Outcome) -> Text {
     )
   }
 
+  if risk.passed_for is some(price) {
+    bill = policy.paid_by(outcome.payments, :quill)
+    sentences.push(
+      "You passed her to old Quill for {money.text(price)}, and "
+        + if bill > price {
+          "he groans as he pays {money.text(bill)}."
+        } else if bill > 0 {
+          "he pays only {money.text(bill)}."
+        } else {
+          "he lifts his cup to you."
+        }
+    )
+  }
+
   sentences.join(" ")
 }
 
@@ -110,11 +124,31 @@ pub fn book(game: Game) -> Text {
       risk.inspected_hull?.name else "?",
       calendar.text(risk.ship.passage.due()),
       whereabouts(risk, game.today),
-      money.text(risk.exposure()),
+      if risk.passed_for is none { money.text(risk.exposure()) } else { "passed" },
     ])
   }
 
-  prose.columns(rows, "rlllrlr")
+  prose.columns(rows, "rlllrlr") + overdue(game)
+}
+
+// Lists the overdue ships that could be passed on, with their prices.
+pub fn overdue(game: Game) -> Text {
+  late = game.risks.filter(risk => risk.is_overdue(game.today) and risk.passed_for is none)
+  if late.is_empty() { return "" }
+
+  var rows: List<List<Text>> = [["No.", "Overdue", "Hull", "Late", "At risk", "\"pass\" costs"]]
+  for risk in late {
+    rows.push([
+      "{risk.ship.number}",
+      risk.ship.name,
+      risk.inspected_hull?.name else "?",
+      (game.today - risk.ship.passage.due()).with_noun("day", "days"),
+      money.text(risk.exposure()),
+      money.text(game.price_to_pass(risk)),
+    ])
+  }
+
+  "\n" + prose.columns(rows, "rllrrr")
 }
 
 // Days in a row that have the same waters and weather share a line.

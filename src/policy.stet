@@ -62,6 +62,23 @@ fn total_share(lines: [Line], insurer: Insurer) -> Int {
 
 pub fn Policy.share_of(self, insurer: Insurer) -> Int { total_share(@lines, insurer) }
 
+// Hands all of one insurer's lines to another.
+pub fn Policy.transfer(edit self, from: Insurer, to: Insurer) {
+  claim @causes == old @causes
+  claim if from != to {
+    every line in @lines { line.insurer != from }
+  }
+
+  claim @lines.size == (old @lines).size
+  claim every at, line in old @lines {
+    @lines[at].share == line.share
+      and @lines[at].insurer == if line.insurer == from { to } else { line.insurer }
+  }
+
+  @lines =
+    @lines.map(line => if line.insurer == from { Line { ..line, insurer: to } } else { line })
+}
+
 pub fn covered_loss(causes: [Cause], losses: [Loss]) -> Pence {
   losses.sum(loss => if causes.has(loss.cause) { loss.amount } else { 0 })
 }

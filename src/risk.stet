@@ -18,10 +18,14 @@ pub type Risk {
   pub readonly signed_share: Share,
   pub readonly premium: Pence,
   pub readonly inspected_hull: Hull?,
+  pub readonly passed_for: Pence?,
   pub readonly outcome: Outcome?,
   hull: Hull,
   voyage: Voyage,
 }
+  claim if @passed_for is not none {
+    every line in @policy.lines { line.insurer != :player }
+  }
 
 fn part_of(value: Pence, share: Int) -> Pence { value * share / 100 }
 
@@ -38,6 +42,7 @@ pub fn underwrite(offer: Offer, rate: Rate, share: Share, sea: Sea) -> Risk? {
     signed_share: share,
     premium: money.price(part_of(offer.ship.passage.value, share), rate),
     inspected_hull: if offer.is_inspected { offer.hull } else { none },
+    passed_for: none,
     outcome: none,
     hull: offer.hull,
     voyage: voyage.sail(sea, offer.ship.passage, offer.hull, offer.luck),
@@ -46,9 +51,19 @@ pub fn underwrite(offer: Offer, rate: Rate, share: Share, sea: Sea) -> Risk? {
 
 pub fn Risk.is_at_sea(self) -> Bool { @outcome is none }
 
+pub fn Risk.is_overdue(self, today: Day) -> Bool { @is_at_sea() and today > @ship.passage.due() }
+
 // Returns the most that the player could still have to pay for her.
 pub fn Risk.exposure(self) -> Pence {
   if @is_at_sea() { part_of(@ship.passage.value, @policy.share_of(:player)) } else { 0 }
+}
+
+// Hands the player's whole share to the dealer in overdue ships.
+pub fn Risk.pass_on(edit self, price: Pence) {
+  claim @passed_for == price
+
+  @policy.transfer(:player, :quill)
+  @passed_for = price
 }
 
 // Settles the policy if news of her has come, and then returns what the player has to pay.
@@ -63,6 +78,9 @@ pub fn Risk.settle(edit self, today: Day) -> Pence? {
       and outcome.payments == @policy.settle(@voyage.losses())
       and amount == policy.paid_by(outcome.payments, :player)
   }
+
+  // A risk that was passed on costs the player nothing.
+  claim if @passed_for is not none and result is some(amount) { amount == 0 }
 
   if not @is_at_sea() or today < @voyage.news_day { return none }
 

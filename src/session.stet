@@ -27,6 +27,7 @@ fn Session.obey(edit self, order: Command) -> Text {
       table_talk.reply(offer, rate, reply)
     }
     :sign(number, share) => table_talk.signature(@game.sign(number, share))
+    :pass(number) => table_talk.passing(@game.pass_on(number))
     :next => @wait()
     :offers => table_talk.offers(@game)
     :book => news.book(@game)
@@ -67,6 +68,7 @@ pub fn Session.sitting(self) -> Text {
 
   weather = chart.weather_report(@game.sea, @game.risks, @game.today)
   if not weather.is_empty() { page += "\n" + weather }
+  page += news.overdue(@game)
 
   if @game.is_open_for_business() { return page + "\n" + table_talk.offers(@game) }
   page + "\n" + paragraph("Your lease is up, and all that's left is to wait for your ships.")

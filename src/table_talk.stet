@@ -126,6 +126,14 @@ pub fn signature(risk: Risk) -> Text {
   )
 }
 
+pub fn passing(risk: Risk) -> Text {
+  price = risk.passed_for else panic("she was just passed on")
+  paragraph(
+    "Old Quill counts your {money.text(price)} twice, and writes his name over yours. The "
+      + "{risk.ship.name} is his worry now."
+  )
+}
+
 pub fn refusal(reason: Refusal) -> Text {
   paragraph(match reason {
     :not_at_table(number) => "No. {number} isn't at your table. \"offers\" shows who is."
@@ -136,6 +144,10 @@ pub fn refusal(reason: Refusal) -> Text {
     :price_is_agreed(rate) => "You agreed on {money.percent(rate)}, and your word stands."
     :no_price_agreed => "Agree on a price first, with \"quote\"."
     :share_too_large(open) => "Only {open}% of her is still open."
+    :not_overdue(due) =>
+      "Old Quill deals only in overdue ships, and she's due {calendar.text(due)}."
+    :already_passed => "She's old Quill's worry already."
+    :already_settled => "The whole room has heard the news of her, and her policy is settled."
   })
 }
 
