@@ -11,13 +11,13 @@ fn date(day: Day) -> time.Date {
 }
 
 pub fn month(day: Day) -> time.Month { date(day).month }
-pub fn month_name(day: Day) -> Str { time.month_names[month(day) - 1] }
-pub fn is_first_of_month(day: Day) -> Bool { date(day).day == 1 }
+fn month_name(day: Day) -> Str { time.month_names[month(day) - 1] }
+pub fn first_of_month(day: Day) -> Day { day + 1 - date(day).day }
+pub fn is_last_of_month(day: Day) -> Bool { date(day + 1).day == 1 }
 
-pub fn month_text(day: Day) -> Text { "{month_name(day)} {date(day).year}" }
-pub fn long_text(day: Day) -> Text { "{date(day).day} {month_text(day)}" }
+pub fn long_text(day: Day) -> Text { "{date(day).day} {month_name(day)} {date(day).year}" }
 pub fn text(day: Day) -> Text { "{date(day).day} {month_name(day)[..3]}" }
 
 expect long_text(0) == "1 July 1721" and long_text(184) == "1 January 1722"
-expect text(30) == "31 Jul" and not is_first_of_month(30)
-expect text(31) == "1 Aug" and is_first_of_month(31)
+expect text(30) == "31 Jul" and is_last_of_month(30) and first_of_month(30) == 0
+expect text(31) == "1 Aug" and not is_last_of_month(31) and first_of_month(31) == 31

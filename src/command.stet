@@ -12,6 +12,7 @@ pub type Command =
   | book
   | chart
   | log(Int)
+  | accounts
   | help
   | retire
   | quit
@@ -28,6 +29,7 @@ pub table Verb | form: Str      | purpose: Str {
   book         | "book"         | "list your ships at sea"
   chart        | "chart"        | "see the storms, the lanes, and where your money is"
   log          | "log N"        | "read a ship's policy, and her log once there's news"
+  accounts     | "accounts"     | "see this month's accounts so far"
   help         | "help"         | "see this list"
   retire       | "retire"       | "take no more risks, and wait for your ships"
   quit         | "quit"         | "leave at once"
@@ -69,6 +71,7 @@ pub fn parse(line: Str) -> Command? {
     :book => :book
     :chart => :chart
     :log => :log(parse_number(words[1]))
+    :accounts => :accounts
     :help => :help
     :retire => :retire
     :quit => :quit

@@ -21,3 +21,50 @@ pub fn Ledger.post(edit self, day: Day, item: Item, amount: Pence) {
 
   @postings.push(Posting { day, item, amount })
 }
+
+pub data Statement {
+  brought_forward: Int,
+  premiums: Pence,
+  claims: Pence,
+  inspections: Pence,
+  passings: Pence,
+}
+
+fn Ledger.total_since(self, first: Day, item: Item) -> Pence {
+  @postings.sum(posting => if posting.day >= first and posting.item == item {
+    posting.amount
+  } else {
+    0
+  })
+}
+
+// Sums up the postings from this day on.
+pub fn Ledger.statement(self, first: Day) -> Statement {
+  // The accounts balance: they lead to just what's in the purse.
+  claim result.brought_forward
+      + result.premiums
+      - result.claims
+      - result.inspections
+      - result.passings
+    == @purse()
+
+  earlier = @postings.sum(posting => if posting.day < first { posting.gain() } else { 0 })
+  Statement {
+    brought_forward: @capital + earlier,
+    premiums: @total_since(first, :premium),
+    claims: @total_since(first, :claim_paid),
+    inspections: @total_since(first, :inspection),
+    passings: @total_since(first, :passing),
+  }
+}
+
+test "a statement has each posting from its first day on, under its own heading" {
+  var ledger = Ledger(1000)
+  ledger.post(30, :premium, 100)
+  ledger.post(31, :premium, 1)
+  ledger.post(31, :claim_paid, 2)
+  ledger.post(40, :inspection, 3)
+  ledger.post(41, :passing, 4)
+  expect ledger.statement(31)
+    == Statement { brought_forward: 1100, premiums: 1, claims: 2, inspections: 3, passings: 4 }
+}

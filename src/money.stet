@@ -18,17 +18,28 @@ pub fn price(sum: Pence, rate: Rate) -> Pence {
   sum * rate.units / 1000
 }
 
+// Returns the pounds as text, with any sign, and then the shillings and the pence.
+fn parts(amount: Int) -> (Text, Int, Int) {
+  whole = amount.abs()
+  sign = if amount < 0 { "-" } else { "" }
+  (
+    "{sign}£{(whole / pence_per_pound).with_commas()}",
+    whole % pence_per_pound / pence_per_shilling,
+    whole % pence_per_shilling,
+  )
+}
+
 // Writes an amount such as "£1,250 3s 6d", and leaves off any zeros at the end.
 pub fn text(amount: Int) -> Text {
-  whole = amount.abs()
-  shillings = whole % pence_per_pound / pence_per_shilling
-  pence = whole % pence_per_shilling
+  (head, shillings, pence) = parts(amount)
+  if pence > 0 { return "{head} {shillings}s {pence}d" }
+  if shillings > 0 { "{head} {shillings}s" } else { head }
+}
 
-  var words = if amount < 0 { "-" } else { "" }
-  words.add("£{(whole / pence_per_pound).with_commas()}")
-  if shillings > 0 or pence > 0 { words.add(" {shillings}s") }
-  if pence > 0 { words.add(" {pence}d") }
-  words
+// Writes an amount so that it lines up with others in a column that's aligned to the right.
+pub fn column(amount: Int) -> Text {
+  (head, shillings, pence) = parts(amount)
+  "{head} {"{shillings}".pad_start(2)}s {"{pence}".pad_start(2)}d"
 }
 
 pub fn percent(rate: Percent) -> Text { "{rate.text().without_trailing_zeros()}%" }
@@ -37,6 +48,7 @@ expect text(0) == "£0"
 expect text(pounds(1250) + 42) == "£1,250 3s 6d"
 expect text(-239) == "-£0 19s 11d"
 expect text(241) == "£1 0s 1d"
+expect column(251) == "£1  0s 11d"
 expect price(pounds(200), 7.5) == pounds(15)
 expect price(999, 0.1) == 0
 expect percent(7.5) == "7.5%" and percent(10) == "10%"

@@ -49,9 +49,11 @@ pub fn labeled(label: Str, text: Str) -> Text {
   wrap(text, "{label.pad_start(6)}  ", " ".repeat(8))
 }
 
-pub fn heading(title: Str, rule: Str) -> Text {
-  "\n{rule}{rule} {title} {rule.repeat(width - 4 - title.char_count())}\n"
+pub fn heading(title: Str, mark: Str) -> Text {
+  "\n{mark}{mark} {title} {mark.repeat(width - 4 - title.char_count())}\n"
 }
+
+pub fn rule(mark: Str) -> Text { "{mark.repeat(width)}\n" }
 
 // `alignments` has an l or an r for each column.
 pub fn columns(rows: [List<Text>], alignments: Str) -> Text {

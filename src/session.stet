@@ -1,4 +1,5 @@
 // Turns each line that the player types into the lines that answer it.
+import ./accounts
 import ./calendar
 import ./chart
 import ./command { Command, Mistake }
@@ -33,6 +34,7 @@ fn Session.obey(edit self, order: Command) -> Text {
     :book => news.book(@game)
     :chart => chart.draw(@game.sea, @game.risks, @game.today)
     :log(number) => news.papers(@game.risks[@game.page_of(number)], @game.today)
+    :accounts => @accounts()
     :help => table_talk.help()
     :retire => {
       @game.retire()
@@ -45,15 +47,21 @@ fn Session.obey(edit self, order: Command) -> Text {
   }
 }
 
+fn Session.accounts(self) -> Text { accounts.of_month(@game.risks, @game.ledger, @game.today) }
+
 // Lets the days go by until the next sitting, or the end of the game.
 fn Session.wait(edit self) -> Text {
   var page = ""
   while @game.ending() is none {
+    if calendar.is_last_of_month(@game.today) { page += @accounts() }
     @game.pass_day()
     page += news.of_day(@game.risks, @game.today)
     if @game.is_sitting() and @game.ending() is none { return page + @sitting() }
   }
 
+  // The last month is cut short, and only needs accounts if something happened in it.
+  first = calendar.first_of_month(@game.today)
+  if @game.ledger.postings.any(posting => posting.day >= first) { page += @accounts() }
   page + paragraph("The game is over, and your purse holds {money.text(@game.ledger.purse())}.")
 }
 

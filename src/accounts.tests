@@ -1,0 +1,31 @@
+import ./money { pounds }
+import ./staged { flat, settled, signed }
+
+fn fleet() -> List<Risk> {
+  [
+    settled(1, :lisbon, [:storm], :wrecked_by_storm),
+    settled(2, :lisbon, [:storm], :unharmed),
+    signed(3, :jamaica, [:storm], 0),
+    signed(4, :jamaica, [:storm], 0),
+    signed(5, :riga, [:storm], 0),
+  ]
+}
+
+test "the accounts show arrivals, wrecks and exposure by lane" {
+  expect by_lane(fleet(), 0).lines().map(line => flat(line)) == [
+    "Lane Arrivals Wrecks Claims At sea Exposure",
+    "Lisbon 1 1 £250 0 £0",
+    "Riga 0 0 £0 1 £250 ####",
+    "Smyrna 0 0 £0 0 £0",
+    "Newfoundland 0 0 £0 0 £0",
+    "Carolina 0 0 £0 0 £0",
+    "Jamaica 0 0 £0 2 £500 ########",
+    "All lanes 1 1 £250 3 £750",
+    "",
+    "The bell was rung for the No1.",
+  ]
+}
+
+test "an earlier month's news isn't counted again, but its ships at sea still are" {
+  expect tally(fleet(), 62) == Tally { at_sea: 3, exposure: pounds(750) }
+}
