@@ -3,11 +3,12 @@ import ./accounts
 import ./calendar
 import ./chart
 import ./command { Command, Mistake }
-import ./game { Game, Refusal }
+import ./game { Ending, Game, Refusal }
 import ./money
 import ./news
 import ./prose { paragraph }
 import ./table_talk
+import ./verdict
 
 pub type Session { pub readonly game: Game, has_quit: Bool = false }
 
@@ -52,17 +53,21 @@ fn Session.accounts(self) -> Text { accounts.of_month(@game.risks, @game.ledger,
 // Lets the days go by until the next sitting, or the end of the game.
 fn Session.wait(edit self) -> Text {
   var page = ""
-  while @game.ending() is none {
+  loop {
+    if @game.ending() is some(ending) { return page + @close_books(ending) }
     if calendar.is_last_of_month(@game.today) { page += @accounts() }
     @game.pass_day()
     page += news.of_day(@game.risks, @game.today)
     if @game.is_sitting() and @game.ending() is none { return page + @sitting() }
   }
+}
 
+fn Session.close_books(self, ending: Ending) -> Text {
   // The last month is cut short, and only needs accounts if something happened in it.
   first = calendar.first_of_month(@game.today)
-  if @game.ledger.postings.any(posting => posting.day >= first) { page += @accounts() }
-  page + paragraph("The game is over, and your purse holds {money.text(@game.ledger.purse())}.")
+  was_busy = @game.ledger.postings.any(posting => posting.day >= first)
+  last_accounts = if was_busy { @accounts() } else { "" }
+  last_accounts + verdict.text(ending, @game.ledger.purse(), @game.risks)
 }
 
 pub fn Session.sitting(self) -> Text {

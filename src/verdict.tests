@@ -1,0 +1,21 @@
+import ./staged { flat, settled, signed }
+
+test "the verdict reveals the hulls and the worst storm" {
+  risks = [
+    settled(1, :lisbon, [:storm], :wrecked_by_storm),
+    settled(2, :smyrna, [:storm], :wrecked_by_storm),
+    settled(3, :lisbon, [:storm], :unharmed),
+  ]
+
+  page = flat(text(:served_the_lease, pounds(2575), risks))
+  expect page.contains("worn 3 3 2 £75 £500")
+  expect page.contains("It had 3 of your ships in it, struck the No1 and No2, and cost you £500.")
+  expect page.contains("You came with £3,000, and you leave with £2,575.")
+}
+
+test "ruin says what's owed" {
+  page = flat(text(:ruined, -pounds(12), [signed(1, :riga, [:storm], 0)]))
+  expect page.contains("You owe £12 more than you have, with 1 ship still at sea.")
+}
+
+expect flat(text(:retired, game.capital, [])).ends_with("You have at least enjoyed the coffee.")
