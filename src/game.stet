@@ -10,7 +10,7 @@ import ./policy { Share }
 import ./risk { Risk }
 import ./sea { Sea }
 
-pub const capital = money.pounds(3000)
+pub const capital = money.pounds(2000)
 pub const inspection_fee = money.pounds(5)
 pub const inspections_per_week = 2
 const captains_per_week = 3

@@ -1,4 +1,4 @@
-import ./money { pounds }
+import ./money { Percent, pounds }
 
 test "an inspection costs a fee, and there's time for two a week" {
   var game = Game(1)
@@ -6,7 +6,7 @@ test "an inspection costs a fee, and there's time for two a week" {
   expect game.inspect(1) fails :already_inspected
   _ = game.inspect(3)
   expect game.inspect(2) fails :no_time_to_inspect
-  expect game.ledger.purse() == pounds(2990)
+  expect game.ledger.purse() == pounds(1990)
 
   for _ in 0..7 { game.pass_day() }
   expect game.inspect(2) fails :not_at_table(2)
@@ -97,4 +97,72 @@ test "only an overdue ship can be passed on, once, and at the price that's shown
   expect game.pass_on(number) fails :already_passed
   while game.risks[game.page_of(number)].is_at_sea() { game.pass_day() }
   expect game.pass_on(number) fails :already_settled
+}
+
+// Ways to play a whole game. Each uses only what a player is shown.
+type Style = trusting | careful | greedy
+
+fn Game.bargain(edit self, number: Int, cost: Percent, markups: [Int], stake: Pence) {
+  for markup in markups {
+    rate = Rate.of(Percent.units(cost.units * markup / 100)) else continue
+    (offer, reply) = @quote(number, rate)
+    if not reply.is_yes() { continue }
+    _ = @sign(number, min(stake * 100 / offer.ship.passage.value, offer.slip.open_share()))
+    return
+  }
+}
+
+fn played(seed: u64, style: Style) -> Game {
+  var game = Game(seed)
+  while game.ending() is none {
+    for each in copy game.offers {
+      number = each.ship.number
+      if style == :trusting {
+        game.bargain(number, each.usual_cost(), [100], pounds(400))
+      } else if game.inspections_left > 0 and game.ledger.purse() >= inspection_fee {
+        cost = game.inspect(number).true_cost()
+        game.bargain(number, cost, [140, 120], pounds(if style == :careful { 400 } else { 7000 }))
+      }
+    }
+
+    game.pass_day()
+  }
+
+  game
+}
+
+fn final_purses(style: Style) -> List<Int> {
+  List.filled_by(200, seed => played(u64(seed), style).ledger.purse())
+}
+
+test "a player who quotes the usual loss without inspecting mostly loses money" {
+  expect final_purses(:trusting).count(purse => purse < capital) > 115
+}
+
+test "a player who inspects and signs small shares mostly gains, and is hardly ever ruined" {
+  purses = final_purses(:careful)
+  expect purses.count(purse => purse > capital) > 150 and purses.count(purse => purse < 0) <= 2
+}
+
+test "the same good prices often ruin a player who signs for all they can" {
+  expect final_purses(:greedy).count(purse => purse < 0) > 25
+}
+
+test "passing on every overdue ship costs somewhat more than keeping them" {
+  var prices = 0, claims = 0
+  for seed in u64(0)..20 {
+    game = played(seed, :careful)
+    for held in game.risks {
+      outcome = held.outcome else continue
+      first_chance = (held.ship.passage.due() + 1).round_up(calendar.days_per_week)
+      if outcome.voyage.news_day <= first_chance { continue }
+
+      passage = held.ship.passage
+      rate = market.overdue_rate(game.sea, passage, held.ship.age, held.policy.causes, first_chance)
+      prices += money.price(passage.value * held.signed_share / 100, rate)
+      claims += outcome.player_pays()
+    }
+  }
+
+  expect claims < prices < claims * 3 / 2
 }

@@ -11,7 +11,7 @@ import ./voyage { Hull, Passage }
 pub data Ship { number: Int, name: Text, captain: Text, age: Int, passage: Passage }
 
 // How much a captain will pay, as a percentage of what he expects to claim.
-pub type Worry = Int where 125 <= it <= 200
+pub type Worry = Int where 110 <= it <= 160
 
 // The cases run from least to most eager.
 pub type Reply = scoffs | hesitates | agrees_grudgingly | agrees | agrees_eagerly
@@ -102,7 +102,7 @@ fn draw_causes(hull: Hull, edit rng: random.Rng) -> List<Cause> {
 const leaders: List<Insurer> = [:angerstein, :da_costa, :pell]
 
 pub fn draw(number: Int, name: Str, sails: Day, edit rng: random.Rng) -> Offer {
-  value = money.pounds(100 * rng.between(10, 40))
+  value = money.pounds(100 * rng.between(20, 70))
   passage = Passage { lane: pick(Lane.all, edit rng), value, sails }
   age = rng.between(2, 22)
   hull = draw_hull(age, edit rng)
@@ -115,5 +115,5 @@ pub fn draw(number: Int, name: Str, sails: Day, edit rng: random.Rng) -> Offer {
   }
 
   ship = Ship { number, name, captain: pick(names.captains, edit rng), age, passage }
-  Offer { ship, slip, hull, worry: rng.between(125, 200), luck: rng.next() }
+  Offer { ship, slip, hull, worry: rng.between(110, 160), luck: rng.next() }
 }

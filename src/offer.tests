@@ -5,8 +5,8 @@ fn offers() -> List<Offer> {
 
 test "a captain's answer depends on how near the price is to his limit" {
   hazards = Hazards { storm: 0, leak: 0, other: 100_000 }
-  rates: List<Rate> = [13, 13.1, 17, 17.1, 20, 20.1, 25, 25.1]
-  expect rates.map(rate => reply_to(rate, hazards, :fair, 200)) == [
+  rates: List<Rate> = [10.4, 10.5, 13.6, 13.7, 16, 16.1, 20, 20.1]
+  expect rates.map(rate => reply_to(rate, hazards, :fair, 160)) == [
     :agrees_eagerly,
     :agrees,
     :agrees,

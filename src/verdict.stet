@@ -37,6 +37,10 @@ fn worst_storm(risks: [Risk]) -> Text {
 
 fn standing(purse: Int) -> Str {
   profit = purse - game.capital
+  if profit >= pounds(8000) {
+    return "You buy the coffeehouse, and put your name over the door."
+  }
+
   if profit >= pounds(3000) { return "They hang your portrait over the fireplace." }
   if profit >= pounds(1000) {
     return "The room now waits to see what you sign before it signs."
@@ -44,7 +48,7 @@ fn standing(purse: Int) -> Str {
 
   if profit > 0 { return "The waiter has learned your name." }
   if profit == 0 { return "You have at least enjoyed the coffee." }
-  if profit > -pounds(1500) {
+  if profit > -pounds(1000) {
     return "The captains speak of you very warmly. It's not a good sign."
   }
 

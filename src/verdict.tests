@@ -7,10 +7,10 @@ test "the verdict reveals the hulls and the worst storm" {
     settled(3, :lisbon, [:storm], :unharmed),
   ]
 
-  page = flat(text(:served_the_lease, pounds(2575), risks))
+  page = flat(text(:served_the_lease, pounds(1575), risks))
   expect page.contains("worn 3 3 2 £75 £500")
   expect page.contains("It had 3 of your ships in it, struck the No1 and No2, and cost you £500.")
-  expect page.contains("You came with £3,000, and you leave with £2,575.")
+  expect page.contains("You came with £2,000, and you leave with £1,575.")
 }
 
 test "ruin says what's owed" {

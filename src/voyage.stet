@@ -24,9 +24,9 @@ data Effect { wreck: F64 = 0.0, damage: F64 = 0.0, headway: F64 }
 table effect(wind: Wind) -> Effect {
   :fair    => Effect { headway: 1.0 }
   :calm    => Effect { headway: 0.25 }
-  :gale    => Effect { wreck: 0.002, damage: 0.02, headway: 0.5 }
-  :storm   => Effect { wreck: 0.012, damage: 0.08, headway: 0.1 }
-  :tempest => Effect { wreck: 0.06, damage: 0.2, headway: 0.0 }
+  :gale    => Effect { wreck: 0.001, damage: 0.015, headway: 0.5 }
+  :storm   => Effect { wreck: 0.008, damage: 0.06, headway: 0.1 }
+  :tempest => Effect { wreck: 0.11, damage: 0.2, headway: 0.0 }
 }
 
 // All that the public knows of a voyage.
