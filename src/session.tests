@@ -1,0 +1,151 @@
+// Plays whole games by typed lines, and checks the rules against the ships' logs and the printed
+// page.
+import ./lanes { Waters }
+import ./risk { Risk }
+import ./sea { Weather }
+import ./staged { flat }
+
+type Seat = Int where 0 <= it <= 2
+type Tenths = Int where 1 <= it <= 300
+type Part = Int where 1 <= it <= 100
+
+type Move =
+  | inspect(Seat)
+  | quote(Seat, Tenths)
+  | sign(Seat, Part)
+  | buy(Seat, Part)
+  | pass_overdue
+  | pass(u8)
+  | log(u8)
+  | look
+  | nonsense(Text)
+
+fn lines_for(move: Move, game: Game) -> List<Text> {
+  first = game.today / 7 * 3 + 1
+  match move {
+    :inspect(seat) => ["inspect {first + seat}"]
+    :quote(seat, tenths) => ["quote {first + seat} {tenths / 10}.{tenths % 10}"]
+    :sign(seat, share) => ["sign {first + seat} {share}"]
+    :buy(seat, share) => ["quote {first + seat} 3", "sign {first + seat} {share / 5 + 1}"]
+    :pass_overdue => game.risks
+      .filter(risk => risk.is_overdue(game.today))
+      .first_items(1)
+      .map(risk => "pass {risk.ship.number}")
+    :pass(number) => ["pass {number}"]
+    :log(number) => ["log {number}"]
+    :look => ["offers", "chart", "help"]
+    :nonsense(text) => ["x{text}"]
+  }
+}
+
+// Makes the same moves every week, retires after `weeks` if the game lasts, and returns all that's
+// printed.
+fn Session.play(edit self, moves: [Move], weeks: Int) -> Text {
+  var page = @sitting()
+  for _ in 0..weeks {
+    for move in moves {
+      for line in lines_for(move, @game) { page += @answer(line) }
+    }
+
+    page += @answer("next")
+    if @is_over() { return page }
+  }
+
+  page + @answer("retire")
+}
+
+// Returns the amounts, in pence, on the printed rows that have this title.
+fn amounts(page: Str, title: Str) -> List<Int> {
+  page.lines().filter_map(line => {
+    row = try line.strip_prefix("  {title} ")
+    numbers = row
+      .replace("£", "")
+      .replace(",", "")
+      .replace("-", "")
+      .words()
+      .list()
+      .map(word => word.trim_suffix("s").trim_suffix("d").to_int() else panic("a number"))
+    pence = numbers[0] * 240 + numbers[1] * 12 + numbers[2]
+    if row.contains("-") { -pence } else { pence }
+  })
+}
+
+// Checks a settlement from the spec's words, and returns what the player paid.
+fn check_settlement(risk: Risk) -> Int {
+  outcome = risk.outcome else return 0
+  var covered = 0, paid = 0, by_player = 0
+  for entry in outcome.voyage.log {
+    if entry.loss is some(loss) and risk.policy.causes.has(loss.cause) { covered += loss.amount }
+  }
+
+  for payment in outcome.payments {
+    paid += payment.amount
+    if payment.insurer == :player { by_player += payment.amount }
+  }
+
+  share = if risk.passed_for is none { risk.signed_share } else { 0 }
+  expect paid == covered and covered <= risk.ship.passage.value
+  expect (by_player * 100 - covered * share).abs() < 100
+  by_player
+}
+
+fn check_game(game: Game, page: Str) {
+  var skies = Map<(Int, Waters), Weather>(), claims = 0
+  for risk in game.risks {
+    expect risk.policy.lines.sum(line => line.share) == 100
+    claims += check_settlement(risk)
+    outcome = risk.outcome else {
+      expect game.ending() == :ruined
+      continue
+    }
+
+    // Her news is told once, and her log agrees with every other.
+    expect flat(page).count("{calendar.text(outcome.voyage.news_day)} The {risk.ship.name} (") == 1
+    for entry in outcome.voyage.log {
+      expect skies.get_or_insert((entry.day, entry.waters), entry.weather) == entry.weather
+    }
+  }
+
+  // The printed accounts have every penny once, and each month starts where the last one ended.
+  expect amounts(page, "Premiums").sum() == game.risks.sum(risk => risk.premium)
+  expect amounts(page, "Claims").sum() == -claims
+  expect amounts(page, "Inspections").sum() == -page.count("You row out") * money.pounds(5)
+  expect amounts(page, "Ships passed on").sum() == -game.risks.sum(risk => risk.passed_for else 0)
+  expect [money.pounds(2000)] + amounts(page, "In your purse")
+    == amounts(page, "Brought forward") + [game.ledger.purse()]
+
+  for line in page.lines() { expect line.char_count() <= 80 }
+}
+
+type Moves = List<Move> where it.size <= 8
+type Weeks = Int where 0 <= it <= 40
+
+test "the rules hold in any game" (seed: u64, moves: Moves, weeks: Weeks) {
+  set_time_limit(120s)
+  var session = Session(seed)
+  page = session.play(moves, weeks)
+  expect session.is_over()
+  check_game(session.game, page)
+}
+
+test "the rules hold in a busy game, which has accounts for every month" {
+  var session = Session(each(1, 2, 3))
+  moves: List<Move> = [:inspect(0), :buy(0, 4), :buy(1, 7), :buy(2, 12), :pass_overdue]
+  page = session.play(moves, 40)
+  check_game(session.game, page)
+
+  expect session.game.ending() == :served_the_lease and session.game.risks.size > 70
+  expect page.contains("is LOST") and page.contains("Old Quill counts")
+  for month in [
+    "31 July", "31 August", "30 September", "31 October", "30 November", "31 December",
+  ] {
+    expect page.count("Accounts to {month} 1721") == 1
+  }
+}
+
+test "the rules hold in a game that ends in ruin" {
+  var session = Session(1)
+  page = session.play([:buy(0, 100), :buy(1, 100), :buy(2, 100)], 40)
+  check_game(session.game, page)
+  expect page.contains("== RUINED")
+}
