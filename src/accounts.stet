@@ -6,6 +6,8 @@ import ./money { Pence }
 import ./prose { paragraph }
 import ./risk { Risk }
 
+const bar_width = 10
+
 data Tally {
   arrivals: Size = 0,
   wrecks: List<Text> = [],
@@ -51,7 +53,7 @@ fn by_lane(risks: [Risk], first: Day) -> Text {
     bar = if part.exposure == 0 {
       ""
     } else {
-      "#".repeat((part.exposure * 12).ceil_div(whole.exposure))
+      "#".repeat((part.exposure * bar_width).ceil_div(whole.exposure))
     }
 
     rows.push(row(lane.title, part) + [bar])

@@ -19,7 +19,7 @@ test "the accounts show arrivals, wrecks and exposure by lane" {
     "Smyrna 0 0 £0 0 £0",
     "Newfoundland 0 0 £0 0 £0",
     "Carolina 0 0 £0 0 £0",
-    "Jamaica 0 0 £0 2 £500 ########",
+    "Jamaica 0 0 £0 2 £500 #######",
     "All lanes 1 1 £250 3 £750",
     "",
     "The bell was rung for the No1.",

@@ -17,7 +17,8 @@ pub fn welcome(seed: u64) -> Text {
       + "Every captain knows his own hull, and the worse it is, the more he'll pay. Every ship "
       + "sails the same sea, and autumn is coming. If your purse runs out, you're ruined.\n\n"
       + "Try \"inspect 1\", then \"quote 1 12\" to ask 12%, then \"sign 1 20\" to take a fifth of "
-      + "her. \"next\" lets a week go by, and \"help\" has the rest. This is game {seed}."
+      + "her. \"next\" lets a week go by, and \"help\" has the rest.\n\n"
+      + "This is game {seed}, which --seed {seed} will play again."
   )
 }
 

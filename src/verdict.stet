@@ -1,6 +1,7 @@
 // The end of the game, when the player learns what they had really been insuring.
 import ./game { Ending }
 import ./money { pounds }
+import ./policy
 import ./prose { paragraph }
 import ./risk { Risk }
 import ./storms
@@ -21,7 +22,17 @@ fn by_hull(risks: [Risk]) -> Text {
     ])
   }
 
-  prose.columns(rows, "lrrrrr")
+  page = prose.columns(rows, "lrrrrr")
+  to_quill = risks.sum(risk => risk.passed_for else 0)
+  if to_quill == 0 { return page }
+
+  by_quill =
+    risks.filter_map(risk => risk.outcome).sum(outcome => policy.paid_by(outcome.payments, :quill))
+  page
+    + "\n"
+    + paragraph(
+      "You paid old Quill {money.text(to_quill)}, and he spared you {money.text(by_quill)} in claims."
+    )
 }
 
 fn worst_storm(risks: [Risk]) -> Text {

@@ -13,6 +13,14 @@ test "the verdict reveals the hulls and the worst storm" {
   expect page.contains("You came with £2,000, and you leave with £1,575.")
 }
 
+test "the verdict says whether passing ships on was worth it" {
+  var passed = signed(1, :lisbon, [:storm], staged.luck_for(:lisbon, :wrecked_by_storm))
+  passed.pass_on(pounds(90))
+  _ = passed.settle(100)
+  expect flat(text(:retired, pounds(1935), [passed]))
+    .contains("You paid old Quill £90, and he spared you £250 in claims.")
+}
+
 test "ruin says what's owed" {
   page = flat(text(:ruined, -pounds(12), [signed(1, :riga, [:storm], 0)]))
   expect page.contains("You owe £12 more than you have, with 1 ship still at sea.")
