@@ -3,7 +3,7 @@
 set -eu
 
 expect_text() {
-  grep -qF -- "$1" out || { echo "expected '$1', but got: $(cat out)"; exit 1; }
+  grep -qF -- "$1" out || { echo "expected '$1', but got: $(tail -40 out)"; exit 1; }
 }
 
 printf 'inspect 1\nquote 1 1\nsign 1 20\nretire\n' | "$PROGRAM" --seed 1 > out
@@ -13,3 +13,26 @@ expect_text 'You give up your table'
 
 "$PROGRAM" --help > out
 expect_text --seed
+
+# The fullest game: a share of all 81 ships, every view each week, and every log at the end.
+awk 'BEGIN {
+  for (week = 0; week < 60; week++) {
+    for (n = 3 * week + 1; n <= 3 * week + 3 && n <= 81; n++) print "quote " n " 1\nsign " n " 1"
+    print "book\nchart\naccounts"
+    if (week == 27) for (n = 1; n <= 81; n++) print "log " n
+    print "next"
+  }
+}' | "$PROGRAM" --seed 2 > out
+[ "$(grep -c '^You sign for 1%' out)" = 81 ] || { echo "not every ship was signed"; exit 1; }
+expect_text 'Accounts to 31 December 1721'
+expect_text 'THE BOOKS ARE CLOSED'
+
+# A line of 20 MB, and then 100,000 short ones, don't stop the game.
+{
+  head -c 20000000 /dev/zero | tr '\0' x
+  echo
+  awk 'BEGIN { for (n = 0; n < 100000; n++) print "inspect 99" }'
+  echo quit
+} | "$PROGRAM" --seed 18446744073709551615 > out
+expect_text 'The waiter looks puzzled'
+expect_text 'slip out'
