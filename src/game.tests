@@ -166,3 +166,13 @@ test "passing on every overdue ship costs somewhat more than keeping them" {
 
   expect claims < prices < claims * 3 / 2
 }
+
+test "a seed gives a ship the same voyage, whatever else the player does" {
+  greedy = played(3, :greedy)
+  shared = played(3, :trusting).risks.filter_map(one => {
+    other = try greedy.risks.first_where(each => each.ship.number == one.ship.number)
+    (one.ship == other.ship, (try one.outcome).voyage == (try other.outcome).voyage)
+  })
+
+  expect shared.size > 5 and shared.all(pair => pair == (true, true))
+}
