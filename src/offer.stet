@@ -16,7 +16,11 @@ pub type Worry = Int where 110 <= it <= 160
 // The cases run from least to most eager.
 pub type Reply = scoffs | hesitates | agrees_grudgingly | agrees | agrees_eagerly
 
-pub fn Reply.is_yes(self) -> Bool { self is :agrees_grudgingly | :agrees | :agrees_eagerly }
+pub fn Reply.is_yes(self) -> Bool {
+  claim result == (self is not :scoffs | :hesitates)
+
+  self is :agrees_grudgingly | :agrees | :agrees_eagerly
+}
 
 fn reply_to(rate: Rate, hazards: Hazards, hull: Hull, worry: Worry) -> Reply {
   // He takes a price that only covers his expected claims, and never pays more than twice those.
@@ -71,6 +75,18 @@ pub fn Offer.true_cost(self) -> Percent { Percent.units(@hazards().cost(@hull)) 
 pub fn Offer.hear(edit self, rate: Rate) -> Reply {
   require @talks is :open | :refused(_)
 
+  // He answers by his own hull, voyage and causes.
+  claim result == reply_to(rate, odds.hazards(@ship.passage, @slip.causes), @hull, @worry)
+
+  // A yes binds him to the price that he heard, and a second no ends the talks.
+  claim @talks == match (result.is_yes(), old @talks) {
+    (true, _) => :agreed(rate)
+    (false, :open) => :refused(rate)
+    (false, _) => :left
+  }
+
+  claim identical(self, Offer { ..old self, talks: @talks })
+
   reply = reply_to(rate, @hazards(), @hull, @worry)
   @talks = if reply.is_yes() {
     :agreed(rate)
@@ -81,6 +97,20 @@ pub fn Offer.hear(edit self, rate: Rate) -> Reply {
   }
 
   reply
+}
+
+// Puts one price to a captain, and to his twin who has a worse hull. This is only here to be
+// proved.
+pub fn a_worse_hull_takes_the_same_price(offer: Offer, worse: Hull, rate: Rate) -> Bool {
+  require offer.talks is :open | :refused(_), Int(offer.hull) <= Int(worse)
+
+  claim result
+
+  var captain = copy offer, twin = Offer { ..offer, hull: worse }
+  proof a_worse_hull_is_never_less_eager(rate, offer.hazards(), offer.hull, worse, offer.worry)
+  reply = captain.hear(rate)
+  twin_reply = twin.hear(rate)
+  Int(reply) <= Int(twin_reply) and (captain.talks != :agreed(rate) or twin.talks == :agreed(rate))
 }
 
 fn pick<T: Copy>(items: [T], edit rng: random.Rng) -> T { items[rng.below(items.size)] }
