@@ -103,7 +103,7 @@ pub fn Game.inspect(edit self, number: Int) -> Offer {
 
   @inspections_left -= 1
   @ledger.post(@today, :inspection, inspection_fee)
-  @offers[seat].is_inspected = true
+  @offers[seat].inspect()
   @offers[seat]
 }
 

@@ -120,7 +120,8 @@ fn played(seed: u64, style: Style) -> Game {
       if style == :trusting {
         game.bargain(number, each.usual_cost(), [100], pounds(400))
       } else if game.inspections_left > 0 and game.ledger.purse() >= inspection_fee {
-        cost = game.inspect(number).true_cost()
+        hull = game.inspect(number).inspected_hull() else panic("she was just inspected")
+        cost = each.cost_with(hull)
         game.bargain(number, cost, [140, 120], pounds(if style == :careful { 400 } else { 7000 }))
       }
     }

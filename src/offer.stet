@@ -6,7 +6,8 @@ import ./money { Percent, Rate }
 import ./names
 import ./odds { Hazards }
 import ./policy { Cause, Insurer, Line, Slip }
-import ./voyage { Hull, Passage }
+import ./sea { Sea }
+import ./voyage { Hull, Passage, Voyage }
 
 pub data Ship { number: Int, name: Text, captain: Text, age: Int, passage: Passage }
 
@@ -54,14 +55,15 @@ pub proof fn a_worse_hull_is_never_less_eager(
 // A captain hears two prices, and leaves if he likes neither.
 pub type Talks = open | refused(Rate) | agreed(Rate) | left
 
-pub data Offer {
-  ship: Ship,
-  slip: Slip,
+// What the player isn't meant to know is private, so that no page can print it.
+pub type Offer {
+  pub readonly ship: Ship,
+  pub readonly slip: Slip,
+  pub readonly is_inspected: Bool = false,
+  pub readonly talks: Talks = :open,
   hull: Hull,
   worry: Worry,
   luck: u64,
-  is_inspected: Bool = false,
-  talks: Talks = :open,
 }
 
 fn Offer.hazards(self) -> Hazards { odds.hazards(@ship.passage, @slip.causes) }
@@ -69,8 +71,23 @@ fn Offer.hazards(self) -> Hazards { odds.hazards(@ship.passage, @slip.causes) }
 // Returns the expected claims for an average ship of her age.
 pub fn Offer.usual_cost(self) -> Percent { Percent.units(@hazards().average_cost(@ship.age)) }
 
-// Returns the expected claims for her own hull, which only an inspection should reveal.
-pub fn Offer.true_cost(self) -> Percent { Percent.units(@hazards().cost(@hull)) }
+// Returns the expected claims for a ship like her that has this hull.
+pub fn Offer.cost_with(self, hull: Hull) -> Percent { Percent.units(@hazards().cost(hull)) }
+
+pub fn Offer.inspect(edit self) {
+  claim identical(self, Offer { ..old self, is_inspected: true })
+
+  @is_inspected = true
+}
+
+pub fn Offer.inspected_hull(self) -> Hull? {
+  if @is_inspected { @hull } else { none }
+}
+
+// Returns her real hull and her fate. package.stet lets only a Risk ask, which keeps them private.
+pub fn Offer.set_sail(self, sea: Sea) -> (Hull, Voyage) {
+  (@hull, voyage.sail(sea, @ship.passage, @hull, @luck))
+}
 
 pub fn Offer.hear(edit self, rate: Rate) -> Reply {
   require @talks is :open | :refused(_)

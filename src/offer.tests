@@ -1,3 +1,8 @@
+// Makes an offer to order, for other modules' tests.
+pub fn staged(ship: Ship, causes: [Cause], hull: Hull, luck: u64) -> Offer {
+  Offer { ship, slip: Slip(causes), hull, worry: 150, luck }
+}
+
 fn offers() -> List<Offer> {
   var rng = random.new(1)
   List.filled_by(1000, number => draw(number, "Amity", number % 180, edit rng))
@@ -34,7 +39,7 @@ test "a price that's fair for the average ship is taken mostly by bad ones, at a
     if not offer.hear(rate).is_yes() { continue }
     takers.increment(offer.hull)
     premiums += rate.units
-    claims += offer.true_cost().units
+    claims += offer.cost_with(offer.hull).units
   }
 
   expect takers[:rotten] == all.count(offer => offer.hull == :rotten)
@@ -46,4 +51,12 @@ test "every slip names storms, and has room for the player" {
   for offer in offers() {
     expect offer.slip.causes.has(:storm) and offer.slip.open_share() >= 30
   }
+}
+
+test "only an inspection shows her hull" {
+  var offer = copy offers()[each(0..8)]
+  _ = offer.hear(5)
+  expect offer.inspected_hull() is none
+  offer.inspect()
+  expect offer.inspected_hull() == offer.hull
 }

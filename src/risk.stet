@@ -36,16 +36,17 @@ pub fn underwrite(offer: Offer, rate: Rate, share: Share, sea: Sea) -> Risk? {
   var slip = copy offer.slip
   if not slip.sign(Line { insurer: :player, share }) { return none }
 
+  (hull, voyage) = offer.set_sail(sea)
   Risk {
     ship: offer.ship,
     policy: slip.close(:vandeput),
     signed_share: share,
     premium: money.price(part_of(offer.ship.passage.value, share), rate),
-    inspected_hull: if offer.is_inspected { offer.hull } else { none },
+    inspected_hull: offer.inspected_hull(),
     passed_for: none,
     outcome: none,
-    hull: offer.hull,
-    voyage: voyage.sail(sea, offer.ship.passage, offer.hull, offer.luck),
+    hull,
+    voyage,
   }
 }
 

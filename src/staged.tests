@@ -1,8 +1,8 @@
 // Ships and seas that are made to order, for other modules' tests.
 import ./lanes { Lane }
 import ./money
-import ./offer { Offer, Ship }
-import ./policy { Cause, Slip }
+import ./offer { Ship }
+import ./policy { Cause }
 import ./risk { Risk }
 import ./sea { Sea, Storm, Weather }
 import ./voyage { Passage }
@@ -18,8 +18,8 @@ pub fn tempest_in_biscay() -> Sea {
 pub fn signed(number: Int, lane: Lane, causes: [Cause], luck: u64) -> Risk {
   passage = Passage { lane, value: money.pounds(1000), sails: 1 }
   ship = Ship { number, name: "No{number}", captain: "Vane", age: 10, passage }
-  offer = Offer { ship, slip: Slip(causes), hull: :worn, worry: 150, luck }
-  risk.underwrite(offer, 10, 25, tempest_in_biscay()) else panic("the slip is empty")
+  proposal = offer.staged(ship, causes, :worn, luck)
+  risk.underwrite(proposal, 10, 25, tempest_in_biscay()) else panic("the slip is empty")
 }
 
 pub type Fate = unharmed | wrecked_by_storm

@@ -37,8 +37,8 @@ fn describe(offer: Offer) -> Text {
   ship = offer.ship
   passage = ship.passage
   signed = prose.series(offer.slip.lines.map(line => "{line.insurer.title} has {line.share}%"))
-  hull = if offer.is_inspected {
-    "Her hull is {offer.hull.name}, and such hulls lose {money.percent(offer.true_cost())}."
+  hull = if offer.inspected_hull() is some(found) {
+    "Her hull is {found.name}, and such hulls lose {money.percent(offer.cost_with(found))}."
   } else {
     "Ships of her age, {ship.age} years, lose {money.percent(offer.usual_cost())} on this voyage."
   }
@@ -93,9 +93,10 @@ fn findings(hull: Hull) -> [Str; 3] {
 }
 
 pub fn inspection(offer: Offer) -> Text {
+  hull = offer.inspected_hull() else panic("she was just inspected")
   paragraph(
-    "You row out to the {offer.ship.name}. {findings(offer.hull)[offer.ship.number % 3]} "
-      + "She's {offer.hull.name}, and such hulls lose {money.percent(offer.true_cost())} on this "
+    "You row out to the {offer.ship.name}. {findings(hull)[offer.ship.number % 3]} "
+      + "She's {hull.name}, and such hulls lose {money.percent(offer.cost_with(hull))} on this "
       + "voyage."
   )
 }
