@@ -65,6 +65,8 @@ pub type Offer {
   worry: Worry,
   luck: u64,
 }
+  // The player has no line on a slip that they haven't signed.
+  claim every line in @slip.lines { line.insurer != :player }
 
 fn Offer.hazards(self) -> Hazards { odds.hazards(@ship.passage, @slip.causes) }
 
@@ -86,6 +88,8 @@ pub fn Offer.inspected_hull(self) -> Hull? {
 
 // Returns her real hull and her fate. package.stet lets only a Risk ask, which keeps them private.
 pub fn Offer.set_sail(self, sea: Sea) -> (Hull, Voyage) {
+  claim result.0 == @hull and result.1 == voyage.sail(sea, @ship.passage, @hull, @luck)
+
   (@hull, voyage.sail(sea, @ship.passage, @hull, @luck))
 }
 

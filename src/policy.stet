@@ -44,6 +44,8 @@ pub fn Slip.sign(edit self, line: Line) -> Bool {
 // Makes the policy. `last` takes whatever share is still open.
 pub fn Slip.close(self, last: Insurer) -> Policy {
   claim result.causes == @causes
+  claim @lines.is_prefix_of(result.lines)
+  claim every line in result.lines[@lines.size..] { line.insurer == last }
   claim every insurer: Insurer {
     if insurer != last { result.share_of(insurer) == total_share(@lines, insurer) }
   }

@@ -29,9 +29,29 @@ pub type Risk {
 
 fn part_of(value: Pence, share: Int) -> Pence { value * share / 100 }
 
+// Says that this is the Risk that the player gets by signing for a share of an offer.
+pub spec fn Risk.is_as_agreed(self, offer: Offer, rate: Rate, share: Share, sea: Sea) -> Bool {
+  // The policy has the captain's causes, and the player's line comes after those on his slip.
+  has_terms = @ship == offer.ship
+    and @policy.causes == offer.slip.causes
+    and (offer.slip.lines + [Line { insurer: :player, share }]).is_prefix_of(@policy.lines)
+    and @policy.share_of(:player) == share
+    and @signed_share == share
+    and @premium == offer.ship.passage.value * share / 100 * rate.units / 1000
+
+  // She sails this sea with the hull that she has, and the player knows no more than before.
+  has_sailed = (@hull, @voyage) == offer.set_sail(sea)
+    and @inspected_hull == (if offer.is_inspected { @hull } else { none })
+    and @passed_for is none
+    and @outcome is none
+
+  has_terms and has_sailed
+}
+
 // Signs for a share and sends her to sea. Returns none if the slip hasn't that much room.
 pub fn underwrite(offer: Offer, rate: Rate, share: Share, sea: Sea) -> Risk? {
   claim (result is none) == (share > offer.slip.open_share())
+  claim if result is some(signed) { signed.is_as_agreed(offer, rate, share, sea) }
 
   var slip = copy offer.slip
   if not slip.sign(Line { insurer: :player, share }) { return none }
