@@ -64,6 +64,10 @@ fn total_share(lines: [Line], insurer: Insurer) -> Int {
 
 pub fn Policy.share_of(self, insurer: Insurer) -> Int { total_share(@lines, insurer) }
 
+pub spec fn Policy.line_count(self, insurer: Insurer) -> Int {
+  @lines.count(line => line.insurer == insurer)
+}
+
 // Hands all of one insurer's lines to another.
 pub fn Policy.transfer(edit self, from: Insurer, to: Insurer) {
   claim @causes == old @causes
@@ -87,6 +91,14 @@ pub fn covered_loss(causes: [Cause], losses: [Loss]) -> Pence {
 
 pub data Payment { insurer: Insurer, amount: Pence }
 
+// Says that an insurer's whole bill is less than a penny a line from their exact share of `amount`.
+pub spec fn pays_fairly(payments: [Payment], amount: Int, lines: [Line], insurer: Insurer) -> Bool {
+  paid = payments.sum(payment => if payment.insurer == insurer { payment.amount } else { 0 })
+  share = lines.sum(line => if line.insurer == insurer { line.share } else { 0 })
+  slack = 99 * lines.count(line => line.insurer == insurer)
+  -slack <= paid * 100 - amount * share <= slack
+}
+
 // Returns what each line pays for these losses.
 pub fn Policy.settle(self, losses: [Loss]) -> List<Payment> {
   spec covered = losses.filter(loss => @causes.has(loss.cause)).sum(loss => loss.amount)
@@ -104,6 +116,8 @@ pub fn Policy.settle(self, losses: [Loss]) -> List<Payment> {
       and -100 < payment.amount * 100 - covered * @lines[at].share < 100
   }
 
+  claim every insurer: Insurer { pays_fairly(result, covered, @lines, insurer) }
+
   split(covered_loss(@causes, losses), @lines)
 }
 
@@ -117,11 +131,14 @@ fn split(amount: Pence, lines: [Line]) -> List<Payment> {
       and -100 < payment.amount * 100 - amount * lines[at].share < 100
   }
 
+  claim every insurer: Insurer { pays_fairly(result, amount, lines, insurer) }
+
   var payments = List<Payment>(), carry = 0
   for at, line in lines {
     invariant 0 <= carry < 100
     invariant payments.sum(payment => payment.amount) * 100 + carry
       == amount * lines[..at].sum(each => each.share)
+    invariant every insurer: Insurer { pays_fairly(payments, amount, lines[..at], insurer) }
 
     due = amount * line.share + carry
     payments.push(Payment { insurer: line.insurer, amount: due / 100 })

@@ -27,6 +27,20 @@ pub type Risk {
     every line in @policy.lines { line.insurer != :player }
   }
 
+  // Until then, the player's one line is for the share that they signed for.
+  claim if @passed_for is none {
+    @policy.line_count(:player) == 1 and @policy.share_of(:player) == @signed_share
+  }
+
+  claim @voyage.log.sum(entry => entry.amount_lost()) <= @ship.passage.value
+
+  // The news is of her real hull and voyage, and her policy was settled on that voyage's losses.
+  claim if @outcome is some(outcome) {
+    outcome.hull == @hull
+      and outcome.voyage == @voyage
+      and outcome.payments == @policy.settle(@voyage.losses())
+  }
+
 fn part_of(value: Pence, share: Int) -> Pence { value * share / 100 }
 
 // Says that this is the Risk that the player gets by signing for a share of an offer.
@@ -81,10 +95,27 @@ pub fn Risk.exposure(self) -> Pence {
 
 // Hands the player's whole share to the dealer in overdue ships.
 pub fn Risk.pass_on(edit self, price: Pence) {
+  proved require @outcome is none and @passed_for is none
   claim @passed_for == price
+
+  // Only the name on the player's line changes, so the owner's cover is as it was.
+  claim @policy.causes == old @policy.causes
+  claim @policy.lines.size == (old @policy.lines).size
+  claim every at, line in old @policy.lines {
+    @policy.lines[at]
+      == if line.insurer == :player { Line { ..line, insurer: :quill } } else { line }
+  }
+
+  claim identical(self, Risk { ..old self, policy: @policy, passed_for: @passed_for })
 
   @policy.transfer(:player, :quill)
   @passed_for = price
+}
+
+spec fn Risk.covered_loss(self) -> Int {
+  @voyage.log.sum(entry => {
+    if entry.loss is some(loss) and @policy.causes.has(loss.cause) { loss.amount } else { 0 }
+  })
 }
 
 // Settles the policy if news of her has come, and then returns what the player has to pay.
@@ -92,6 +123,7 @@ pub fn Risk.settle(edit self, today: Day) -> Pence? {
   // A policy is settled when the news comes, and only once.
   claim (result is not none) == (old @outcome is none and today >= @voyage.news_day)
   claim if result is none { identical(self, old self) }
+  claim identical(self, Risk { ..old self, outcome: @outcome })
 
   // The player pays their part of the settlement for this voyage's losses.
   claim if result is some(amount) {
@@ -100,11 +132,28 @@ pub fn Risk.settle(edit self, today: Day) -> Pence? {
       and amount == policy.paid_by(outcome.payments, :player)
   }
 
+  // Whoever holds the shares, the owner gets all that his log shows was lost to a named cause.
+  claim if @outcome is some(outcome) and result is not none {
+    outcome.payments.sum(payment => payment.amount) == @covered_loss()
+  }
+
+  // The player's part is less than a penny from the share that they signed for.
+  claim if @passed_for is none and result is some(amount) {
+    -100 < amount * 100 - @covered_loss() * @signed_share < 100
+  }
+
+  // It's never more than they were told was at risk, for a ship that's valued in hundreds.
+  claim if @ship.passage.value % 100 == 0 and result is some(amount) {
+    amount <= (old self).exposure()
+  }
+
   // A risk that was passed on costs the player nothing.
   claim if @passed_for is not none and result is some(amount) { amount == 0 }
 
   if not @is_at_sea() or today < @voyage.news_day { return none }
 
+  prove @covered_loss() <= @ship.passage.value
+  prove @covered_loss() * @signed_share <= @ship.passage.value * @signed_share
   outcome = Outcome { hull: @hull, voyage: @voyage, payments: @policy.settle(@voyage.losses()) }
   amount = outcome.player_pays()
   @outcome = outcome
