@@ -1,7 +1,7 @@
 // The state of a game, and all that the player can do to it. Nothing here reads or prints.
 import random
 import ./calendar { Day }
-import ./ledger { Ledger }
+import ./ledger { Item, Ledger, Posting }
 import ./market
 import ./money { Pence, Rate }
 import ./names
@@ -93,8 +93,40 @@ fn Game.check_purse(self, cost: Pence) {
   if cost > @ledger.purse() { fail Refusal.cannot_afford(cost) }
 }
 
+// Says that the ledger has one posting more than it had `before`, which is this one, dated today.
+spec fn Game.has_posted(self, before: Game, item: Item, amount: Pence) -> Bool {
+  @ledger.postings == before.ledger.postings + [Posting { day: @today, item, amount }]
+}
+
+spec fn Game.seat(self, number: Int) -> Int? {
+  @offers.find_where(each => each.ship.number == number and each.talks is not :left)
+}
+
 pub fn Game.inspect(edit self, number: Int) -> Offer {
-  claim if fails { identical(self, old self) }
+  spec before = old self
+  claim if fails { identical(self, before) }
+  claim succeeds
+    == (before.seat(number) is some(at)
+      and not before.offers[at].is_inspected
+      and before.inspections_left > 0
+      and before.ledger.purse() >= inspection_fee)
+
+  // It costs £5 and one of the week's inspections, and shows that ship's hull and no other.
+  claim if succeeds and before.seat(number) is some(at) {
+    @has_posted(before, :inspection, 5 * 240)
+      and @inspections_left == before.inspections_left - 1
+      and @offers == before.offers.with_item_at(at, result)
+      and result.is_same_venture(before.offers[at])
+      and result.is_inspected
+      and result.talks == before.offers[at].talks
+  }
+
+  claim identical(self, Game {
+    ..before,
+    offers: @offers,
+    inspections_left: @inspections_left,
+    ledger: @ledger,
+  })
 
   seat = @seat_of(number)
   if @offers[seat].is_inspected { fail Refusal.already_inspected }
@@ -108,7 +140,21 @@ pub fn Game.inspect(edit self, number: Int) -> Offer {
 }
 
 pub fn Game.quote(edit self, number: Int, rate: Rate) -> (Offer, Reply) {
-  claim if fails { identical(self, old self) }
+  spec before = old self
+  claim if fails { identical(self, before) }
+  claim succeeds == (before.seat(number) is some(at) and before.offers[at].talks is not :agreed(_))
+
+  // That captain answers that price, and it's agreed only if he says yes.
+  claim if succeeds and before.seat(number) is some(at) {
+    before.offers[at].would_reply(rate, result.1)
+      and (result.0.talks is :agreed(_)) == result.1.is_yes()
+      and (result.0.talks == :agreed(rate)) == result.1.is_yes()
+      and @offers == before.offers.with_item_at(at, result.0)
+      and result.0.is_same_venture(before.offers[at])
+      and result.0.is_inspected == before.offers[at].is_inspected
+  }
+
+  claim identical(self, Game { ..before, offers: @offers })
 
   seat = @seat_of(number)
   if @offers[seat].talks is :agreed(agreed) { fail Refusal.price_is_agreed(agreed) }
@@ -117,7 +163,24 @@ pub fn Game.quote(edit self, number: Int, rate: Rate) -> (Offer, Reply) {
 }
 
 pub fn Game.sign(edit self, number: Int, share: Share) -> Risk {
-  claim if fails { identical(self, old self) }
+  spec before = old self
+  claim if fails { identical(self, before) }
+  claim succeeds
+    == (before.seat(number) is some(at)
+      and before.offers[at].talks is :agreed(_)
+      and share <= before.offers[at].slip.open_share())
+
+  // She goes from the table into the book, on the agreed terms and the game's own sea.
+  claim if succeeds
+      and before.seat(number) is some(at)
+      and before.offers[at].talks is :agreed(rate) {
+    result.is_as_agreed(before.offers[at], rate, share, @sea)
+      and @has_posted(before, :premium, result.premium)
+      and @offers == before.offers.without(at)
+      and @risks == before.risks + [result]
+  }
+
+  claim identical(self, Game { ..before, offers: @offers, risks: @risks, ledger: @ledger })
 
   seat = @seat_of(number)
   :agreed(rate) = @offers[seat].talks else fail Refusal.no_price_agreed
@@ -131,12 +194,31 @@ pub fn Game.sign(edit self, number: Int, share: Share) -> Risk {
 }
 
 pub fn Game.price_to_pass(self, held: Risk) -> Pence {
+  claim result <= held.exposure()
+
   rate = market.overdue_rate(@sea, held.ship.passage, held.ship.age, held.policy.causes, @today)
   money.price(held.exposure(), rate)
 }
 
 pub fn Game.pass_on(edit self, number: Int) -> Risk {
-  claim if fails { identical(self, old self) }
+  spec before = old self
+  spec found = before.risks.find_where(each => each.ship.number == number)
+  claim if fails { identical(self, before) }
+  claim succeeds
+    == (found is some(at)
+      and before.risks[at].outcome is none
+      and before.risks[at].passed_for is none
+      and @today > before.risks[at].ship.passage.due()
+      and before.ledger.purse() >= before.price_to_pass(before.risks[at]))
+
+  // The player pays the price that the book shows, and no other ship is touched.
+  claim if succeeds and found is some(at) {
+    result.is_passed_on(before.risks[at], before.price_to_pass(before.risks[at]))
+      and @has_posted(before, :passing, before.price_to_pass(before.risks[at]))
+      and @risks == before.risks.with_item_at(at, result)
+  }
+
+  claim identical(self, Game { ..before, risks: @risks, ledger: @ledger })
 
   page = @page_of(number)
   held = @risks[page]

@@ -18,6 +18,7 @@ pub fn Ledger.purse(self) -> Int { @capital + @postings.sum(posting => posting.g
 
 pub fn Ledger.post(edit self, day: Day, item: Item, amount: Pence) {
   claim @purse() == (old self).purse() + if item == :premium { amount } else { -amount }
+  claim @postings == old @postings + [Posting { day, item, amount }] and @capital == old @capital
 
   @postings.push(Posting { day, item, amount })
 }

@@ -68,6 +68,16 @@ pub type Offer {
   // The player has no line on a slip that they haven't signed.
   claim every line in @slip.lines { line.insurer != :player }
 
+// Says that two offers differ in nothing but the inspection and the talks.
+pub spec fn Offer.is_same_venture(self, other: Offer) -> Bool {
+  identical(self, Offer { ..other, is_inspected: @is_inspected, talks: @talks })
+}
+
+// Says that this is how the captain answers that price.
+pub spec fn Offer.would_reply(self, rate: Rate, reply: Reply) -> Bool {
+  reply == reply_to(rate, odds.hazards(@ship.passage, @slip.causes), @hull, @worry)
+}
+
 fn Offer.hazards(self) -> Hazards { odds.hazards(@ship.passage, @slip.causes) }
 
 // Returns the expected claims for an average ship of her age.
@@ -97,7 +107,7 @@ pub fn Offer.hear(edit self, rate: Rate) -> Reply {
   require @talks is :open | :refused(_)
 
   // He answers by his own hull, voyage and causes.
-  claim result == reply_to(rate, odds.hazards(@ship.passage, @slip.causes), @hull, @worry)
+  claim (old self).would_reply(rate, result)
 
   // A yes binds him to the price that he heard, and a second no ends the talks.
   claim @talks == match (result.is_yes(), old @talks) {

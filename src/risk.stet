@@ -93,20 +93,22 @@ pub fn Risk.exposure(self) -> Pence {
   if @is_at_sea() { part_of(@ship.passage.value, @policy.share_of(:player)) } else { 0 }
 }
 
+// Says that this is `before`, with Quill's name on the player's line and no other change of terms.
+pub spec fn Risk.is_passed_on(self, before: Risk, price: Pence) -> Bool {
+  @passed_for == price
+    and identical(self, Risk { ..before, policy: @policy, passed_for: @passed_for })
+    and @policy.causes == before.policy.causes
+    and @policy.lines.size == before.policy.lines.size
+    and every at, line in before.policy.lines {
+      @policy.lines[at].share == line.share
+        and @policy.lines[at].insurer == if line.insurer == :player { :quill } else { line.insurer }
+    }
+}
+
 // Hands the player's whole share to the dealer in overdue ships.
 pub fn Risk.pass_on(edit self, price: Pence) {
   proved require @outcome is none and @passed_for is none
-  claim @passed_for == price
-
-  // Only the name on the player's line changes, so the owner's cover is as it was.
-  claim @policy.causes == old @policy.causes
-  claim @policy.lines.size == (old @policy.lines).size
-  claim every at, line in old @policy.lines {
-    @policy.lines[at]
-      == if line.insurer == :player { Line { ..line, insurer: :quill } } else { line }
-  }
-
-  claim identical(self, Risk { ..old self, policy: @policy, passed_for: @passed_for })
+  claim @is_passed_on(old self, price)
 
   @policy.transfer(:player, :quill)
   @passed_for = price
