@@ -46,6 +46,21 @@ pub type Game {
   ship_names: List<Text>,
   captains_seen: Size = 0,
 }
+  // Every ship sails the game's one sea, and is settled on the day that her news comes.
+  claim every held in @risks { held.is_on(@sea) and held.is_up_to_date(@today) }
+  claim every each in @offers { each.ship.passage.sails == @today + 1 }
+
+  // Ships are valued in hundreds, so the sum at risk is exact, and no claim can be more.
+  claim every each in @offers { each.ship.passage.value % 100 == 0 }
+  claim every held in @risks { held.ship.passage.value % 100 == 0 }
+
+  // Nothing changes the weather or rewrites the ledger, and each posting is dated as it's made.
+  claim every method {
+    identical(@sea, old @sea)
+      and @ledger.capital == old @ledger.capital
+      and (old @ledger.postings).is_prefix_of(@ledger.postings)
+      and every posting in @ledger.postings[(old @ledger.postings).size..] { posting.day == @today }
+  }
 
 pub fn Game.new(seed: u64) -> Game {
   var rng = random.new(seed), ship_names = copy names.ships
@@ -239,11 +254,30 @@ pub fn Game.retire(edit self) {
   @offers.clear()
 }
 
+spec fn claims_due(risks: [Risk], day: Day) -> [Posting] {
+  risks.flat_map(held => {
+    if held.outcome is some(outcome) and outcome.voyage.news_day == day {
+      [Posting { day, item: :claim_paid, amount: outcome.player_pays() }]
+    } else {
+      []
+    }
+  })
+}
+
 // Moves on a day, and pays the claims for any ships that there's news of.
 pub fn Game.pass_day(edit self) {
+  claim @today == old @today + 1
+  claim @risks.size == (old @risks).size
+  claim every at, held in @risks { held.is_later((old @risks)[at]) }
+
+  // There's one posting for each ship whose news came today, and no other.
+  claim @ledger.postings == old @ledger.postings + claims_due(@risks, @today)
+
   @today += 1
   @offers.clear()
-  for edit held in @risks {
+  for at, edit held in @risks {
+    invariant @ledger.postings == old @ledger.postings + claims_due(@risks[..at], @today)
+
     if held.settle(@today) is some(amount) { @ledger.post(@today, :claim_paid, amount) }
   }
 

@@ -163,6 +163,10 @@ fn draw_causes(hull: Hull, edit rng: random.Rng) -> List<Cause> {
 const leaders: List<Insurer> = [:angerstein, :da_costa, :pell]
 
 pub fn draw(number: Int, name: Str, sails: Day, edit rng: random.Rng) -> Offer {
+  claim result.ship.number == number and result.ship.passage.sails == sails
+  claim result.ship.passage.value % 100 == 0
+  claim not result.is_inspected and result.talks == :open
+
   value = money.pounds(100 * rng.between(20, 70))
   passage = Passage { lane: pick(Lane.all, edit rng), value, sails }
   age = rng.between(2, 22)

@@ -120,12 +120,27 @@ spec fn Risk.covered_loss(self) -> Int {
   })
 }
 
+// Says that her log has this sea's weather.
+pub spec fn Risk.is_on(self, sea: Sea) -> Bool {
+  every entry in @voyage.log { entry.weather == sea.weather(entry.day, entry.waters) }
+}
+
+// Says that she's settled if her news was due by this day, and not otherwise.
+pub spec fn Risk.is_up_to_date(self, today: Day) -> Bool {
+  (@outcome is not none) == (@voyage.news_day <= today)
+}
+
+// Says that this is `before`, with no change but that news of her may have come.
+pub spec fn Risk.is_later(self, before: Risk) -> Bool {
+  identical(self, Risk { ..before, outcome: @outcome })
+}
+
 // Settles the policy if news of her has come, and then returns what the player has to pay.
 pub fn Risk.settle(edit self, today: Day) -> Pence? {
   // A policy is settled when the news comes, and only once.
   claim (result is not none) == (old @outcome is none and today >= @voyage.news_day)
   claim if result is none { identical(self, old self) }
-  claim identical(self, Risk { ..old self, outcome: @outcome })
+  claim @is_later(old self)
 
   // The player pays their part of the settlement for this voyage's losses.
   claim if result is some(amount) {

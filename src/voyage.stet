@@ -96,6 +96,15 @@ pub fn sail(sea: Sea, passage: Passage, hull: Hull, luck: u64) -> Voyage {
     result.log.sum(entry => entry.amount_lost()) == passage.value
   }
 
+  // News comes after the log's last day, and word of a wreck 8 to 18 days after she was due or
+  // lost.
+  spec end = passage.sails + result.log.size
+  claim if result.is_lost {
+    8 <= result.news_day - max(end, passage.due()) <= 18
+  } else {
+    result.news_day == end
+  }
+
   route = passage.lane.route()
   var rng = random.new(luck)
   var log = List<Entry>(), day: Day = passage.sails, position = 0, worth: Pence = passage.value
