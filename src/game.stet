@@ -54,6 +54,11 @@ pub type Game {
   claim every each in @offers { each.ship.passage.value % 100 == 0 }
   claim every held in @risks { held.ship.passage.value % 100 == 0 }
 
+  // The ledger and the book agree, whichever method made the postings.
+  claim @ledger.total(:premium) == @risks.sum(held => held.premium)
+  claim @ledger.total(:passing) == @risks.sum(held => held.passed_for else 0)
+  claim @ledger.total(:claim_paid) == @risks.sum(held => held.claim_paid())
+
   // Nothing changes the weather or rewrites the ledger, and each posting is dated as it's made.
   claim every method {
     identical(@sea, old @sea)
@@ -76,6 +81,12 @@ pub fn Game.is_open_for_business(self) -> Bool { @today < lease_end and not @has
 
 // Returns how the game ended, or none while it goes on.
 pub fn Game.ending(self) -> Ending? {
+  // Only ruin ends a game while a claim could still come in.
+  claim (result == :ruined) == (@ledger.purse() < 0)
+  claim if result is some(ending) and ending != :ruined {
+    every held in @risks { held.outcome is not none }
+  }
+
   if @ledger.purse() < 0 { return :ruined }
   if @is_open_for_business() or @risks.any(risk => risk.is_at_sea()) { return none }
   if @has_retired { :retired } else { :served_the_lease }
@@ -250,6 +261,8 @@ pub fn Game.pass_on(edit self, number: Int) -> Risk {
 
 // Gives up the table. The ships that are at sea still have to be waited for.
 pub fn Game.retire(edit self) {
+  claim identical(self, Game { ..old self, has_retired: true, offers: [] })
+
   @has_retired = true
   @offers.clear()
 }
@@ -277,6 +290,7 @@ pub fn Game.pass_day(edit self) {
   @offers.clear()
   for at, edit held in @risks {
     invariant @ledger.postings == old @ledger.postings + claims_due(@risks[..at], @today)
+    invariant @ledger.total(:claim_paid) == @risks.sum(each => each.claim_paid())
 
     if held.settle(@today) is some(amount) { @ledger.post(@today, :claim_paid, amount) }
   }

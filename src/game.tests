@@ -90,7 +90,8 @@ test "only an overdue ship can be passed on, once, and at the price that's shown
   purse = game.ledger.purse()
   expect 0 < price <= late.exposure()
 
-  var poor = Game { ..game, ledger: Ledger(price - 1) }
+  var poor = copy game
+  poor.ledger.post(poor.today, :inspection, purse - price + 1)
   expect poor.pass_on(number) fails Refusal.cannot_afford(_)
 
   expect game.pass_on(number).passed_for == price and game.ledger.purse() == purse - price

@@ -23,6 +23,10 @@ pub fn Ledger.post(edit self, day: Day, item: Item, amount: Pence) {
   @postings.push(Posting { day, item, amount })
 }
 
+pub spec fn Ledger.total(self, item: Item) -> Int {
+  @postings.sum(posting => if posting.item == item { posting.amount } else { 0 })
+}
+
 pub data Statement {
   brought_forward: Int,
   premiums: Pence,

@@ -120,6 +120,12 @@ spec fn Risk.covered_loss(self) -> Int {
   })
 }
 
+// Returns what her settlement asked of the player, which is nothing until there's news.
+pub spec fn Risk.claim_paid(self) -> Int {
+  outcome = @outcome else return 0
+  outcome.payments.sum(payment => if payment.insurer == :player { payment.amount } else { 0 })
+}
+
 // Says that her log has this sea's weather.
 pub spec fn Risk.is_on(self, sea: Sea) -> Bool {
   every entry in @voyage.log { entry.weather == sea.weather(entry.day, entry.waters) }
@@ -141,6 +147,7 @@ pub fn Risk.settle(edit self, today: Day) -> Pence? {
   claim (result is not none) == (old @outcome is none and today >= @voyage.news_day)
   claim if result is none { identical(self, old self) }
   claim @is_later(old self)
+  claim @claim_paid() == (old self).claim_paid() + (result else 0)
 
   // The player pays their part of the settlement for this voyage's losses.
   claim if result is some(amount) {
