@@ -16,8 +16,28 @@ data Tally {
   exposure: Pence = 0,
 }
 
+spec fn is_heard_of(risk: Risk, first: Day) -> Bool {
+  risk.outcome is some(outcome) and outcome.voyage.news_day >= first
+}
+
+spec fn is_wreck(risk: Risk) -> Bool { risk.outcome is some(outcome) and outcome.voyage.is_lost }
+
+// Says that `total` is right for these ships, whether or not they were passed on.
+spec fn is_tally_of(total: Tally, risks: [Risk], first: Day) -> Bool {
+  total.arrivals == risks.count(risk => is_heard_of(risk, first) and not is_wreck(risk))
+    and total.wrecks == risks
+      .filter(risk => is_heard_of(risk, first) and is_wreck(risk))
+      .map(risk => risk.ship.name)
+    and total.claims
+      == risks.sum(risk => if is_heard_of(risk, first) { risk.claim_paid() } else { 0 })
+    and total.at_sea == risks.count(risk => risk.outcome is none)
+    and total.exposure == risks.sum(risk => risk.at_risk())
+}
+
 // A wreck counts in the month that it's heard of.
 fn tally(risks: [Risk], first: Day) -> Tally {
+  claim is_tally_of(result, risks, first)
+
   var total = Tally {}
   for risk in risks {
     outcome = risk.outcome else {

@@ -1,5 +1,5 @@
 import ./money { pounds }
-import ./staged { flat, settled, signed }
+import ./staged { flat, passed, settled, signed }
 
 fn fleet() -> List<Risk> {
   [
@@ -28,4 +28,27 @@ test "the accounts show arrivals, wrecks and exposure by lane" {
 
 test "an earlier month's news isn't counted again, but its ships at sea still are" {
   expect tally(fleet(), 62) == Tally { at_sea: 3, exposure: pounds(750) }
+}
+
+test "a ship that was passed on is still at sea, an arrival or a wreck, but costs nothing" {
+  risks = [
+    passed(1, :lisbon, :wrecked_by_storm, today: 100),
+    passed(2, :smyrna, :unharmed, today: 100),
+    passed(3, :smyrna, :wrecked_by_storm, today: 34),
+    signed(4, :smyrna, [:storm], 0),
+    passed(5, :riga, :unharmed, today: 0),
+  ]
+
+  expect by_lane(risks, 0).lines().map(line => flat(line)) == [
+    "Lane Arrivals Wrecks Claims At sea Exposure",
+    "Lisbon 0 1 £0 0 £0",
+    "Riga 0 0 £0 1 £0",
+    "Smyrna 1 0 £0 2 £250 ##########",
+    "Newfoundland 0 0 £0 0 £0",
+    "Carolina 0 0 £0 0 £0",
+    "Jamaica 0 0 £0 0 £0",
+    "All lanes 1 1 £0 3 £250",
+    "",
+    "The bell was rung for the No1.",
+  ]
 }

@@ -222,6 +222,11 @@ pub fn Game.sign(edit self, number: Int, share: Share) -> Risk {
 pub fn Game.price_to_pass(self, held: Risk) -> Pence {
   claim result <= held.exposure()
 
+  // It's the market's rate for what's publicly known of her today, on the sum at risk.
+  spec ship = held.ship
+  spec asked = market.overdue_rate(@sea, ship.passage, ship.age, held.policy.causes, @today)
+  claim result == held.exposure() * asked.units / 1000
+
   rate = market.overdue_rate(@sea, held.ship.passage, held.ship.age, held.policy.causes, @today)
   money.price(held.exposure(), rate)
 }

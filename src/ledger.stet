@@ -23,9 +23,11 @@ pub fn Ledger.post(edit self, day: Day, item: Item, amount: Pence) {
   @postings.push(Posting { day, item, amount })
 }
 
-pub spec fn Ledger.total(self, item: Item) -> Int {
-  @postings.sum(posting => if posting.item == item { posting.amount } else { 0 })
+spec fn total_of(postings: [Posting], item: Item) -> Int {
+  postings.sum(posting => if posting.item == item { posting.amount } else { 0 })
 }
+
+pub spec fn Ledger.total(self, item: Item) -> Int { total_of(@postings, item) }
 
 pub data Statement {
   brought_forward: Int,
@@ -52,6 +54,13 @@ pub fn Ledger.statement(self, first: Day) -> Statement {
       - result.inspections
       - result.passings
     == @purse()
+
+  // Each posting from that day on is under its own heading.
+  spec recent = @postings.filter(posting => posting.day >= first)
+  claim result.premiums == total_of(recent, :premium)
+  claim result.claims == total_of(recent, :claim_paid)
+  claim result.inspections == total_of(recent, :inspection)
+  claim result.passings == total_of(recent, :passing)
 
   earlier = @postings.sum(posting => if posting.day < first { posting.gain() } else { 0 })
   Statement {

@@ -14,6 +14,7 @@ pub fn pounds(count: Int) -> Int { count * pence_per_pound }
 // Returns the price of insuring `sum` at this rate, rounded down to a penny.
 pub fn price(sum: Pence, rate: Rate) -> Pence {
   claim result <= sum
+  claim 0 <= sum * rate.units - result * 1000 < 1000
 
   sum * rate.units / 1000
 }

@@ -26,6 +26,7 @@ pub fn Slip.new(take causes: List<Cause>) -> Slip { Slip { causes, lines: [] } }
 // Returns the share that nobody has signed for yet.
 pub fn Slip.open_share(self) -> Int {
   claim 0 <= result <= 100
+  claim @lines.sum(line => line.share) + result == 100
 
   100 - @lines.sum(line => line.share)
 }

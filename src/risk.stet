@@ -88,8 +88,19 @@ pub fn Risk.is_at_sea(self) -> Bool { @outcome is none }
 
 pub fn Risk.is_overdue(self, today: Day) -> Bool { @is_at_sea() and today > @ship.passage.due() }
 
+// A ship that's settled or passed on puts nothing at risk.
+pub spec fn Risk.at_risk(self) -> Int {
+  if @outcome is none and @passed_for is none {
+    @ship.passage.value * @signed_share / 100
+  } else {
+    0
+  }
+}
+
 // Returns the most that the player could still have to pay for her.
 pub fn Risk.exposure(self) -> Pence {
+  claim result == @at_risk()
+
   if @is_at_sea() { part_of(@ship.passage.value, @policy.share_of(:player)) } else { 0 }
 }
 

@@ -44,5 +44,13 @@ pub fn settled(number: Int, lane: Lane, causes: [Cause], fate: Fate) -> Risk {
   held
 }
 
+// Returns a ship that was passed on for £90, as she stands on this day.
+pub fn passed(number: Int, lane: Lane, fate: Fate, today: Int) -> Risk {
+  var held = signed(number, lane, [:storm], luck_for(lane, fate))
+  held.pass_on(money.pounds(90))
+  _ = held.settle(today)
+  held
+}
+
 // Undoes line breaks and padding, so that a test can look for a sentence.
 pub fn flat(page: Str) -> Text { page.words().list().join(" ") }
