@@ -1,5 +1,6 @@
 // Plays whole games by typed lines, and checks the rules against the ships' logs and the printed
 // page.
+import ./clerk { Clerk }
 import ./lanes { Waters }
 import ./risk { Risk }
 import ./sea { Weather }
@@ -39,19 +40,21 @@ fn lines_for(move: Move, game: Game) -> List<Text> {
 }
 
 // Makes the same moves every week, retires after `weeks` if the game lasts, and returns all that's
-// printed.
+// printed. A clerk checks every line against his own books.
 fn Session.play(edit self, moves: [Move], weeks: Int) -> Text {
-  var page = @sitting()
+  var page = @sitting(), auditor = Clerk()
   for _ in 0..weeks {
     for move in moves {
-      for line in lines_for(move, @game) { page += @answer(line) }
+      for line in lines_for(move, @game) { page += auditor.type_line(edit self, line) }
     }
 
-    page += @answer("next")
+    // The accounts so far are left off the page, where they'd count the month's money twice.
+    expect auditor.type_line(edit self, "accounts").contains("Accounts to")
+    page += auditor.type_line(edit self, "next")
     if @is_over() { return page }
   }
 
-  page + @answer("retire")
+  page + auditor.type_line(edit self, "retire")
 }
 
 // Returns the amounts, in pence, on the printed rows that have this title.
@@ -136,6 +139,9 @@ test "the rules hold in a busy game, which has accounts for every month" {
 
   expect session.game.ending() == :served_the_lease and session.game.risks.size > 70
   expect page.contains("is LOST") and page.contains("Old Quill counts")
+  passed = session.game.risks.filter(risk => risk.passed_for is not none)
+  expect passed.any(risk => risk.outcome?.voyage.is_lost == true)
+  expect passed.any(risk => risk.outcome?.voyage.is_lost == false)
   for month in [
     "31 July", "31 August", "30 September", "31 October", "30 November", "31 December",
   ] {

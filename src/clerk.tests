@@ -1,0 +1,222 @@
+// A clerk who sits at the player's elbow and keeps a second set of books. He works from the offers,
+// the typed lines and the rules, and takes nothing from the game's policies, payments or ledger.
+import ./calendar { Day }
+import ./game { Game }
+import ./lanes { Lane }
+import ./ledger { Item, Posting }
+import ./money
+import ./news
+import ./offer { Offer }
+import ./policy { Line }
+import ./prose
+import ./session { Session }
+import ./staged { flat }
+import ./table_talk
+import ./voyage { Voyage }
+
+// The first days of the months from July 1721 to June 1722.
+const month_starts: List<Day> = [0, 31, 62, 92, 123, 153, 184, 215, 243, 274, 304, 335]
+
+data Deal { offer: Offer, share: Int, voyage: Voyage, is_passed: Bool = false }
+
+fn Deal.covered_loss(self) -> Int {
+  @voyage.log
+    .filter_map(entry => entry.loss)
+    .filter(loss => @offer.slip.causes.has(loss.cause))
+    .sum(loss => loss.amount)
+}
+
+// The player's line comes after those on the slip, and takes up their odd fraction of a penny.
+fn Deal.bill(self) -> Int {
+  if @is_passed { return 0 }
+  earlier = @offer.slip.lines.sum(line => line.share)
+  @covered_loss() * (earlier + @share) / 100 - @covered_loss() * earlier / 100
+}
+
+fn Deal.at_risk(self, day: Day) -> Int {
+  if @is_passed or @voyage.news_day <= day { 0 } else { @offer.ship.passage.value * @share / 100 }
+}
+
+// Returns the terms as the player should have read them before signing.
+fn Deal.terms(self) -> Text {
+  passage = @offer.ship.passage
+  causes = prose.series(@offer.slip.causes.map(cause => Text(cause.name)))
+  "Worth {money.text(passage.value)}, due home {calendar.text(passage.due())}. Against {causes}. "
+    + "{100 - @offer.slip.lines.sum(line => line.share)}% is open"
+}
+
+fn Deal.lines(self) -> List<Line> {
+  signed =
+    @offer.slip.lines + [Line { insurer: if @is_passed { :quill } else { :player }, share: @share }]
+  rest = 100 - signed.sum(line => line.share)
+  if rest == 0 { signed } else { signed + [Line { insurer: :vandeput, share: rest }] }
+}
+
+// `last_quotes` is in tenths of a percent, by ship.
+pub type Clerk {
+  deals: List<Deal> = [],
+  postings: List<Posting> = [],
+  last_quotes: Map<Int, Int> = Map(),
+}
+
+pub fn Clerk.new() -> Clerk { Clerk {} }
+
+// Types a line, checks the game and its answer against the clerk's books, and returns the answer.
+pub fn Clerk.type_line(edit self, edit playing: Session, line: Str) -> Text {
+  before = copy playing.game
+  page = playing.answer(line)
+  @note_move(before, line.words().list(), flat(page))
+  for day in before.today + 1..=playing.game.today { @note_news(day) }
+
+  @check_game(playing.game)
+  for day in before.today..=playing.game.today {
+    @check_page(flat(page.replace("#", "")), day)
+    if day < playing.game.today and month_starts.has(day + 1) {
+      expect page.count("Accounts to {calendar.long_text(day)} ") == 1
+    }
+  }
+
+  page
+}
+
+fn number(word: Str) -> Int { word.to_int() else panic("a number") }
+
+// Reads an amount such as "1,250 3s 6d", which may stop after the pounds or the shillings.
+fn pence(text: Str) -> Int {
+  parts = text.replace(",", "").replace("s", "").replace("d", "").words().list().map(number)
+  parts[0] * 240 + (parts.get(1) else 0) * 12 + (parts.get(2) else 0)
+}
+
+fn price_in_book(game: Game, ship: Str) -> Int {
+  book = news.book(game)
+  (_, some(overdue)) = book.cut_text("\"pass\" costs") else panic("she's overdue")
+  row = overdue.lines().first_where(line => line.words().first() == ship) else panic("she's listed")
+  pence(row.split_text("£").last() else panic("the price is last"))
+}
+
+fn Clerk.note_move(edit self, before: Game, words: [Str], answer: Str) {
+  day = before.today
+  match words {
+    ["inspect", _] if answer.starts_with("You row out") =>
+      @postings.push(Posting { day, item: :inspection, amount: 1200 })
+    ["quote", ship, rate] if answer.contains("You may sign") => @last_quotes[number(
+      ship
+    )] = if rate.contains(".") { number(rate.replace(".", "")) } else { number(rate) * 10 }
+    ["sign", ship, part] if answer.starts_with("You sign") => {
+      offer = before.offers.first_where(each => each.ship.number == number(ship))
+        else panic("she was at the table")
+      deal = Deal { offer, share: number(part), voyage: offer.set_sail(before.sea).1 }
+      expect flat(table_talk.offers(before)).contains(deal.terms())
+      amount = deal.at_risk(day) * @last_quotes[number(ship)] / 1000
+      expect answer.contains(
+        "pocket {money.text(amount)}. If she's lost to a named cause, you owe "
+          + "{money.text(deal.at_risk(day))}."
+      )
+
+      @deals.push(deal)
+      @postings.push(Posting { day, item: :premium, amount })
+    }
+    ["pass", ship] if answer.starts_with("Old Quill counts") => {
+      amount = price_in_book(before, ship)
+      edit deal = @deals.first_where(each => each.offer.ship.number == number(ship))
+        else panic("she was signed for")
+      expect day > deal.offer.ship.passage.due() and 0 < amount <= deal.at_risk(day)
+      expect answer.contains("your {money.text(amount)} twice")
+
+      deal.is_passed = true
+      @postings.push(Posting { day, item: :passing, amount })
+    }
+    else => {}
+  }
+}
+
+fn Clerk.note_news(edit self, day: Day) {
+  for deal in @deals {
+    if deal.voyage.news_day == day {
+      @postings.push(Posting { day, item: :claim_paid, amount: deal.bill() })
+    }
+  }
+}
+
+fn Clerk.check_game(self, game: Game) {
+  expect game.ledger.postings == @postings and game.risks.size == @deals.size
+  for at, deal in @deals {
+    held = game.risks[at]
+    expect held.ship == deal.offer.ship and held.policy.causes == deal.offer.slip.causes
+    expect held.policy.lines == deal.lines()
+    expect held.is_at_sea() == (game.today < deal.voyage.news_day)
+
+    outcome = held.outcome else continue
+    expect outcome.voyage == deal.voyage
+    expect outcome.payments.sum(payment => payment.amount) == deal.covered_loss()
+  }
+}
+
+// Returns what this item added to the purse, from one day to another.
+fn Clerk.gain(self, item: Item, first: Day, last: Int) -> Int {
+  total = @postings
+    .filter(posting => posting.item == item and first <= posting.day <= last)
+    .sum(posting => posting.amount)
+  if item == :premium { total } else { -total }
+}
+
+fn Clerk.purse(self, day: Int) -> Int { 2000 * 240 + Item.all.sum(item => @gain(item, 0, day)) }
+
+fn lane_row(title: Str, deals: [Deal], first: Day, last: Day) -> Text {
+  heard = deals.filter(deal => first <= deal.voyage.news_day <= last)
+  arrivals = heard.count(deal => not deal.voyage.is_lost)
+  wrecks = heard.count(deal => deal.voyage.is_lost)
+  claims = money.text(heard.sum(deal => deal.bill()))
+  at_sea = deals.count(deal => deal.voyage.news_day > last)
+  "{title} {arrivals} {wrecks} {claims} {at_sea} {money.text(deals.sum(deal => deal.at_risk(last)))}"
+}
+
+// Returns the accounts that should be printed on this day, without their padding and bars.
+fn Clerk.accounts(self, day: Day) -> Text {
+  first = month_starts.last_where(start => start <= day) else panic("July begins on day 0")
+  var rows: List<Text> = ["Lane Arrivals Wrecks Claims At sea Exposure"]
+  for lane in Lane.all {
+    on_lane = @deals.filter(deal => deal.offer.ship.passage.lane == lane)
+    rows.push(lane_row(lane.title, on_lane, first, day))
+  }
+
+  rows.push(lane_row("All lanes", @deals, first, day))
+  wrecks = @deals
+    .filter(deal => deal.voyage.is_lost and first <= deal.voyage.news_day <= day)
+    .map(deal => deal.offer.ship.name)
+  if not wrecks.is_empty() {
+    rows.push("The bell was rung for the {prose.series(wrecks)}.")
+  }
+
+  rows += [
+    "Brought forward {money.column(@purse(first - 1))}",
+    "Premiums {money.column(@gain(:premium, first, day))}",
+    "Claims {money.column(@gain(:claim_paid, first, day))}",
+    "Inspections {money.column(@gain(:inspection, first, day))}",
+    "Ships passed on {money.column(@gain(:passing, first, day))}",
+    "In your purse {money.column(@purse(day))}",
+  ]
+
+  flat(rows.join(" "))
+}
+
+// Returns the text that's under a heading, up to the next rule.
+fn section(page: Str, title: Str) -> Str? {
+  (_, rest) = page.cut_text("{title} ")
+  (_, body) = (try rest).cut(' ')
+  (try body).cut_text(" --").0
+}
+
+// Checks any accounts and any weekly report that the page has for this day.
+fn Clerk.check_page(self, page: Str, day: Day) {
+  date = calendar.long_text(day)
+  if section(page, "Accounts to {date}") is some(printed) { expect printed == @accounts(day) }
+  if section(page, "== {date}") is some(printed) {
+    at_sea = @deals.count(deal => deal.voyage.news_day > day)
+    expect printed.starts_with(
+      "Your purse holds {money.text(@purse(day))}. You have "
+        + "{money.text(@deals.sum(deal => deal.at_risk(day)))} at risk, with "
+        + "{at_sea.with_noun("ship", "ships")} at sea."
+    )
+  }
+}
