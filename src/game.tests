@@ -1,5 +1,16 @@
 import ./money { Percent, pounds }
 
+// Returns this game with some of its parts replaced, for other modules' tests.
+pub fn with_parts(game: Game, sea: Sea, offers: [Offer], risks: [Risk]) -> Game {
+  Game { ..game, sea, offers, risks }
+}
+
+// Returns this game with all but `left` of the purse spent.
+pub fn with_purse(take game: Game, left: Pence) -> Game {
+  game.ledger.post(game.today, :inspection, game.ledger.purse() - left)
+  game
+}
+
 test "an inspection costs a fee, and there's time for two a week" {
   var game = Game(1)
   expect game.inspect(1).is_inspected
@@ -90,8 +101,7 @@ test "only an overdue ship can be passed on, once, and at the price that's shown
   purse = game.ledger.purse()
   expect 0 < price <= late.exposure()
 
-  var poor = copy game
-  poor.ledger.post(poor.today, :inspection, purse - price + 1)
+  var poor = with_purse(game, price - 1)
   expect poor.pass_on(number) fails Refusal.cannot_afford(_)
 
   expect game.pass_on(number).passed_for == price and game.ledger.purse() == purse - price

@@ -3,6 +3,16 @@ pub fn staged(ship: Ship, causes: [Cause], hull: Hull, luck: u64) -> Offer {
   Offer { ship, slip: Slip(causes), hull, worry: 150, luck }
 }
 
+// Returns this offer with other secrets. A hull that was inspected is no secret, and stays.
+pub fn with_secrets(offer: Offer, hull: Hull) -> Offer {
+  Offer {
+    ..offer,
+    hull: offer.inspected_hull() else hull,
+    worry: 110 + 10 * Int(hull),
+    luck: u64(Int(hull)),
+  }
+}
+
 fn offers() -> List<Offer> {
   var rng = random.new(1)
   List.filled_by(1000, number => draw(number, "Amity", number % 180, edit rng))

@@ -1,6 +1,12 @@
 import ./money { pounds }
 import ./staged { luck_for, signed }
 
+// Returns this risk with other secrets, if there's no news of her yet.
+pub fn with_secrets(held: Risk, hull: Hull, fate: Voyage) -> Risk {
+  if held.outcome is not none { return held }
+  Risk { ..held, hull: held.inspected_hull else hull, voyage: fate }
+}
+
 fn wreck() -> Risk {
   signed(1, :lisbon, [:storm], luck_for(:lisbon, :wrecked_by_storm))
 }

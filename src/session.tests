@@ -6,6 +6,9 @@ import ./risk { Risk }
 import ./sea { Weather }
 import ./staged { flat }
 
+// Takes up a game part of the way through, for other modules' tests.
+pub fn resume(take game: Game) -> Session { Session { game } }
+
 type Seat = Int where 0 <= it <= 2
 type Tenths = Int where 1 <= it <= 300
 type Part = Int where 1 <= it <= 100
