@@ -231,6 +231,12 @@ pub fn Game.price_to_pass(self, held: Risk) -> Pence {
   money.price(held.exposure(), rate)
 }
 
+pub proof fn a_price_gives_no_secret_away(game: Game, one: Risk, other: Risk) {
+  require one.looks_like(other)
+
+  claim game.price_to_pass(one) == game.price_to_pass(other)
+}
+
 pub fn Game.pass_on(edit self, number: Int) -> Risk {
   spec before = old self
   spec found = before.risks.find_where(each => each.ship.number == number)

@@ -190,3 +190,9 @@ pub fn papers(risk: Risk, today: Day) -> Text {
     + prose.columns(log_rows(outcome.voyage.log), "rllll")
     + paragraph(story(risk, outcome))
 }
+
+pub proof fn papers_give_no_secret_away(one: Risk, other: Risk, today: Day) {
+  require one.looks_like(other)
+
+  claim papers(one, today) == papers(other, today)
+}

@@ -73,6 +73,12 @@ pub spec fn Offer.is_same_venture(self, other: Offer) -> Bool {
   identical(self, Offer { ..other, is_inspected: @is_inspected, talks: @talks })
 }
 
+// Says that two offers differ in nothing but their secrets. An inspected hull is no secret.
+pub spec fn Offer.looks_like(self, other: Offer) -> Bool {
+  identical(self, Offer { ..other, hull: @hull, worry: @worry, luck: @luck })
+    and (not @is_inspected or @hull == other.hull)
+}
+
 // Says that this is how the captain answers that price.
 pub spec fn Offer.would_reply(self, rate: Rate, reply: Reply) -> Bool {
   reply == reply_to(rate, odds.hazards(@ship.passage, @slip.causes), @hull, @worry)
@@ -94,6 +100,14 @@ pub fn Offer.inspect(edit self) {
 
 pub fn Offer.inspected_hull(self) -> Hull? {
   if @is_inspected { @hull } else { none }
+}
+
+// Apart from its public fields, these are all that a page can ask of an offer.
+pub proof fn an_offer_keeps_its_secrets(one: Offer, other: Offer, hull: Hull) {
+  require one.looks_like(other)
+
+  claim one.inspected_hull() == other.inspected_hull()
+  claim one.usual_cost() == other.usual_cost() and one.cost_with(hull) == other.cost_with(hull)
 }
 
 // Returns her real hull and her fate. package.stet lets only a Risk ask, which keeps them private.

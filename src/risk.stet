@@ -104,6 +104,14 @@ pub fn Risk.exposure(self) -> Pence {
   if @is_at_sea() { part_of(@ship.passage.value, @policy.share_of(:player)) } else { 0 }
 }
 
+// Apart from its public fields, these are all that a page can ask of a risk.
+pub proof fn a_risk_keeps_its_secrets(one: Risk, other: Risk, today: Day) {
+  require one.looks_like(other)
+
+  claim one.is_at_sea() == other.is_at_sea() and one.is_overdue(today) == other.is_overdue(today)
+  claim one.exposure() == other.exposure()
+}
+
 // Says that this is `before`, with Quill's name on the player's line and no other change of terms.
 pub spec fn Risk.is_passed_on(self, before: Risk, price: Pence) -> Bool {
   @passed_for == price
@@ -135,6 +143,11 @@ spec fn Risk.covered_loss(self) -> Int {
 pub spec fn Risk.claim_paid(self) -> Int {
   outcome = @outcome else return 0
   outcome.payments.sum(payment => if payment.insurer == :player { payment.amount } else { 0 })
+}
+
+// Says that two risks differ in nothing but the private hull and voyage.
+pub spec fn Risk.looks_like(self, other: Risk) -> Bool {
+  identical(self, Risk { ..other, hull: @hull, voyage: @voyage })
 }
 
 // Says that her log has this sea's weather.

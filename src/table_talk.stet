@@ -58,6 +58,12 @@ fn describe(offer: Offer) -> Text {
   )
 }
 
+pub proof fn a_description_gives_no_secret_away(one: Offer, other: Offer) {
+  require one.looks_like(other)
+
+  claim describe(one) == describe(other)
+}
+
 pub fn offers(game: Game) -> Text {
   waiting = game.offers.filter(offer => offer.talks != :left)
   if waiting.is_empty() {
@@ -134,6 +140,13 @@ pub fn passing(risk: Risk) -> Text {
     "Old Quill counts your {money.text(price)} twice, and writes his name over yours. The "
       + "{risk.ship.name} is his worry now."
   )
+}
+
+pub proof fn a_receipt_gives_no_secret_away(one: Risk, other: Risk) {
+  require one.looks_like(other)
+
+  claim signature(one) == signature(other)
+  claim if one.passed_for is not none { passing(one) == passing(other) }
 }
 
 pub fn refusal(reason: Refusal) -> Text {
