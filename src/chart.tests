@@ -1,4 +1,4 @@
-import ./staged { flat, signed, tempest_in_biscay }
+import ./staged { flat, passed, signed, tempest_in_biscay }
 
 fn three_ships() -> List<Risk> {
   [signed(1, :lisbon, [:storm], 0), signed(2, :smyrna, [:storm], 0), signed(3, :riga, [:storm], 0)]
@@ -21,4 +21,11 @@ test "the weekly report names the ships that a storm caught" {
   expect flat(weather_report(tempest_in_biscay(), three_ships(), 10))
     == "Storm St Swithin's tempest has blown itself out. {caught}"
   expect weather_report(tempest_in_biscay(), three_ships(), each(0, 4, 14)) == ""
+}
+
+test "a ship that was passed on is neither on the chart nor in the weekly report" {
+  risks = three_ships() + [passed(4, :lisbon, :unharmed, today: 0)]
+  expect draw(tempest_in_biscay(), risks, 7) == draw(tempest_in_biscay(), three_ships(), 7)
+  expect weather_report(tempest_in_biscay(), risks, 7)
+    == weather_report(tempest_in_biscay(), three_ships(), 7)
 }

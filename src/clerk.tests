@@ -66,7 +66,8 @@ pub fn Clerk.type_line(edit self, edit playing: Session, line: Str) -> Text {
   before = copy playing.game
   page = playing.answer(line)
   @note_move(before, line.words().list(), flat(page))
-  for day in before.today + 1..=playing.game.today { @note_news(day) }
+  for day in before.today + 1..=playing.game.today { @note_news(day, flat(page)) }
+  if line == "book" { @check_book(page, playing.game.today) }
 
   @check_game(playing.game)
   for day in before.today..=playing.game.today {
@@ -130,10 +131,35 @@ fn Clerk.note_move(edit self, before: Game, words: [Str], answer: Str) {
   }
 }
 
-fn Clerk.note_news(edit self, day: Day) {
+fn Clerk.note_news(edit self, day: Day, page: Str) {
   for deal in @deals {
-    if deal.voyage.news_day == day {
-      @postings.push(Posting { day, item: :claim_paid, amount: deal.bill() })
+    if deal.voyage.news_day != day { continue }
+    @postings.push(Posting { day, item: :claim_paid, amount: deal.bill() })
+    if deal.covered_loss() > 0 {
+      expect page.contains(
+        "owe {money.text(deal.covered_loss())}, and you pay {money.text(deal.bill())}."
+      )
+    }
+  }
+}
+
+fn ship_rows(page: Str) -> List<Text> {
+  page.lines().map(flat).filter(row => row.words().first()?.to_int() is not none)
+}
+
+// The book has every ship at sea, and then those that could be passed on.
+fn Clerk.check_book(self, page: Str, day: Day) {
+  at_sea = @deals.filter(deal => deal.voyage.news_day > day)
+  late = at_sea.filter(deal => not deal.is_passed and day > deal.offer.ship.passage.due())
+  rows = ship_rows(page)
+  expect rows.size == at_sea.size + late.size
+  for at, deal in at_sea + late {
+    expect rows[at].starts_with("{deal.offer.ship.number} {deal.offer.ship.name} ")
+    stake = if deal.is_passed { "passed" } else { money.text(deal.at_risk(day)) }
+    expect if at < at_sea.size {
+      rows[at].ends_with(" {stake}")
+    } else {
+      rows[at].contains(" {stake} £")
     }
   }
 }

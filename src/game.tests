@@ -24,6 +24,13 @@ test "an inspection costs a fee, and there's time for two a week" {
   expect game.inspect(4).is_inspected
 }
 
+test "inspections that weren't used don't carry over" {
+  var game = Game(1)
+  for _ in 0..7 { game.pass_day() }
+  for number in [4, 5] { _ = game.inspect(number) }
+  expect game.inspect(6) fails :no_time_to_inspect
+}
+
 test "signing needs an agreed price and room on the slip, and earns the premium" {
   var game = Game(1)
   value = game.offers[0].ship.passage.value

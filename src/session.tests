@@ -53,7 +53,7 @@ fn Session.play(edit self, moves: [Move], weeks: Int) -> Text {
 
     // The accounts so far are left off the page, where they'd count the month's money twice.
     expect auditor.type_line(edit self, "accounts").contains("Accounts to")
-    page += auditor.type_line(edit self, "next")
+    page += auditor.type_line(edit self, "book") + auditor.type_line(edit self, "next")
     if @is_over() { return page }
   }
 
