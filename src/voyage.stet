@@ -109,6 +109,7 @@ pub fn sail(sea: Sea, passage: Passage, hull: Hull, luck: u64) -> Voyage {
   var rng = random.new(luck)
   var log = List<Entry>(), day: Day = passage.sails, position = 0, worth: Pence = passage.value
   while position < route.size {
+    // Each turn logs one day, and what she has lost and what's left make up her value.
     invariant day == passage.sails + log.size
     invariant log.sum(entry => entry.amount_lost()) + worth == passage.value
 
