@@ -15,6 +15,10 @@
 5. Once I've passed a risk on, I pay nothing for it, and the owner is still paid in full.
 6. A captain who takes my price would also have taken it with a worse hull.
 7. Every penny that enters or leaves my purse is in the monthly accounts, once.
+8. My policy has the causes that the captain offered and the share that I signed for, and a claim is
+   never more than I was told was at risk.
+9. Until there's news of a ship, nothing that I'm shown depends on her fate, or on a hull that I
+   haven't inspected. Only her age, her causes and her captain's replies hint at the hull.
 
 ## Other rules
 - Every voyage goes out and comes home again, and begins the day after the player signs.

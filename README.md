@@ -34,22 +34,47 @@ Be wary of a captain who agrees too quickly, and look at the chart before you si
 that has to cross the Channel. There are 12 pence (d) to a shilling (s), and 20 shillings to a pound.
 
 ## What's proved
-- Two ships on one sea have the same weather in their logs whenever they're in the same waters on
-  the same day. Storm damage only happens on a stormy day, and no ship loses more than she's worth.
-- The shares on a slip never exceed the whole, and those on a policy make exactly the whole.
-- A policy's payments add up exactly to the losses whose causes it names, so nothing is paid for any
-  other cause. Each line pays within a penny of its exact share.
-- A policy is settled once at most. If you've passed the ship on, the settlement asks nothing of you.
-- Other things being equal, a captain with a worse hull is at least as eager to take any price.
-- A statement of accounts adds up to what's in your purse.
-- An inspection, quote, signature or pass that the game doesn't allow changes nothing.
+The proofs are about the game's moves and the figures behind its pages. Apart from the last item
+here, they stop short of what's typed and printed.
+
+- **Weather.** Every ship that you sign for sails the game's one sea, which never changes. Two ships
+  have the same weather in their logs whenever they're in the same waters on the same day. Storm
+  damage only happens on a stormy day, and no ship loses more than she's worth.
+- **Haggling.** Other things being equal, a captain with a worse hull is at least as eager to take
+  any price. A price is agreed only if he says yes to it.
+- **Signing.** The shares on a slip never exceed the whole, and those on a policy make exactly the
+  whole. Your policy has the causes that the captain offered, the lines that were on his slip and
+  the share that you signed for. The premium is the agreed rate on that share.
+- **Claims.** A policy is settled once, on the day that news of her comes. Its payments add up
+  exactly to the losses in her log whose causes it names, so nothing is paid for any other cause.
+  Each line pays within a penny of its exact share, and you never pay more than you had at risk.
+  Unless you quit or are ruined, the game doesn't end until every policy is settled.
+- **Passing on.** Only the name on your line changes. You then pay nothing for her, and her owner
+  is still paid in full. The price is never more than you had at risk.
+- **Moves.** An inspection, quote, signature or pass goes through whenever the rules allow it, and
+  touches no other ship. If it's refused, nothing changes.
+- **The ledger.** Each fee, premium, price and claim is entered once, for the right amount and on
+  the day that it's paid. No entry is ever changed.
+- **The accounts.** From any first day, each cash heading has just its own entries, and together
+  with what's brought forward they come to your purse. For any list of ships, the arrivals, wrecks,
+  claims and exposure are counted rightly, including ships that were passed on. Choosing the month's
+  first day and each lane's ships is only tested.
+- **Secrets.** The text of one offer, of a receipt for signing or passing, and of `log` doesn't
+  depend on an uninspected hull or on a fate that there's no news of. Nor does a ship's exposure,
+  her price to pass, or whether she's overdue. The pages that list several ships, and the refusals,
+  are only tested for this. The compiler keeps those secrets private to src/offer.stet and
+  src/risk.stet, and package.stet limits who may call the functions that give them away.
 
 ## What's only tested
-- That the game joins those parts correctly: every ship sails the one sea, the losses in her log are
-  the ones that are settled, and each premium, fee and claim is in the printed accounts once. Whole
-  games of generated commands check this.
-- How storms move, the odds that you're shown, and the price of an overdue ship.
+- That a typed line makes the right move, and that the pages print the right figures. In whole games
+  of generated commands, a second set of books is worked out from the offers, and compared with the
+  policies, the ledger, the book, the claims in the news and every row of the printed accounts.
+- That the offers, the book, the chart, the weekly report, the accounts and the refusals are the
+  same in games that differ only in uninspected hulls, unheard fates and the weather to come.
+- When captains come and go, and that you get two inspections a week.
+- How storms move, the odds that you're shown and that captains go by, and the market's rate for an
+  overdue ship.
 - The balance: careful play mostly gains, blind trust mostly loses, and large shares risk ruin.
-- Reading commands, and all that's printed.
+- The wording and layout of the pages.
 
-The ranges of numbers are checked at run time.
+The ranges of numbers are checked at run time. A proof says nothing of a call that such a check stops.
