@@ -1,3 +1,4 @@
+import ./game { Game }
 import ./staged { flat, passed, signed, tempest_in_biscay }
 
 fn three_ships() -> List<Risk> {
@@ -28,4 +29,20 @@ test "a ship that was passed on is neither on the chart nor in the weekly report
   expect draw(tempest_in_biscay(), risks, 7) == draw(tempest_in_biscay(), three_ships(), 7)
   expect weather_report(tempest_in_biscay(), risks, 7)
     == weather_report(tempest_in_biscay(), three_ships(), 7)
+}
+
+test "a gale that's still blowing on 30 December wasn't reported as over on the 23rd" {
+  var state = Game(2), reports = Map<Text, Text>()
+  while state.is_open_for_business() {
+    reports[calendar.text(state.today)] = flat(weather_report(state.sea, state.risks, state.today))
+    for each in copy state.offers {
+      _ = state.quote(each.ship.number, 1)
+      _ = state.sign(each.ship.number, 1)
+    }
+
+    state.pass_day()
+  }
+
+  expect reports["30 Dec"].contains("St Luke's gale is blowing")
+  expect not reports["23 Dec"].contains("St Luke's gale has blown itself out")
 }
