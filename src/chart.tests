@@ -1,4 +1,5 @@
 import ./game { Game }
+import ./sea { Storm, Weather }
 import ./staged { flat, passed, signed, tempest_in_biscay }
 
 fn three_ships() -> List<Risk> {
@@ -45,4 +46,31 @@ test "a gale that's still blowing on 30 December wasn't reported as over on the 
 
   expect reports["30 Dec"].contains("St Luke's gale is blowing")
   expect not reports["23 Dec"].contains("St Luke's gale has blown itself out")
+}
+
+type DayOfWeek = Int where 1 <= it <= 7
+type Force = Int where 0 <= it <= 2
+
+// A storm that begins in the first week, in one of the two squares that a Lisbon ship crosses.
+data Spell { force: Force, is_in_biscay: Bool, from: DayOfWeek, days: DayOfWeek }
+type Spells = List<Spell> where it.size <= 6
+
+fn Spell.storm(self, number: Size) -> Storm {
+  Storm { number, peak: [Wind.gale, Wind.storm, Wind.tempest][@force] }
+}
+
+test "a storm is reported as over just when it is, however storms overlap" (spells: Spells) {
+  var sea = Sea.fair()
+  for number, spell in spells {
+    storm = spell.storm(number)
+    waters: Waters = if spell.is_in_biscay { :biscay } else { :channel }
+    sea = sea.with_spell(Weather { wind: storm.peak, storm }, waters, spell.from, spell.days)
+  }
+
+  page = flat(weather_report(sea, three_ships(), 7))
+  for number, spell in spells {
+    title = spell.storm(number).title()
+    is_over = spell.from + spell.days <= 7
+    expect page.contains("{title} has blown itself out") == (page.contains(title) and is_over)
+  }
 }
