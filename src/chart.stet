@@ -70,14 +70,16 @@ pub fn draw(sea: Sea, risks: [Risk], today: Day) -> Text {
 // Reports the storms of the week that ends today.
 pub fn weather_report(sea: Sea, risks: [Risk], today: Day) -> Text {
   first = max(today - calendar.days_per_week + 1, 0)
-  blowing = storms.tracks(sea, [], today, today)
+  on_chart = storms.tracks(sea, [], today, today)
   var page = ""
   for storm, track in storms.tracks(sea, risks, first, today) {
     var sentences = List<Text>()
-    if blowing.get(storm) is some(now) {
+    if on_chart.get(storm) is some(now) {
       sentences.push("{storm.title()} is blowing {places(now.waters)}.")
     } else if track.ships.is_empty() {
       continue
+    } else if sea.is_blowing(storm, today) {
+      sentences.push("{storm.title()} has run into another storm, and isn't over yet.")
     } else {
       sentences.push("{storm.title()} has blown itself out.")
     }

@@ -46,6 +46,7 @@ test "a gale that's still blowing on 30 December wasn't reported as over on the 
 
   expect reports["30 Dec"].contains("St Luke's gale is blowing")
   expect not reports["23 Dec"].contains("St Luke's gale has blown itself out")
+  expect reports["23 Dec"].contains("St Luke's gale has run into another storm")
 }
 
 type DayOfWeek = Int where 1 <= it <= 7

@@ -24,12 +24,17 @@ pub fn Storm.title(self) -> Text { "St {saints[@number % saints.size]}'s {@peak.
 // The sea holds a year of weather, which then repeats, so that no voyage can outlast it.
 const days_per_year = 365
 
-pub type Sea { skies: List<Weather> }
+// `skies` has only the wind that prevails, so a storm that another hides is only in `storm_days`.
+pub type Sea { skies: List<Weather>, storm_days: Set<(Storm, Day)> = Set() }
   claim @skies.size == days_per_year * Waters.all.size
 
 fn index(day: Day, waters: Waters) -> Int { day % days_per_year * Waters.all.size + Int(waters) }
 
 pub fn Sea.weather(self, day: Day, waters: Waters) -> Weather { @skies[index(day, waters)] }
+
+pub fn Sea.is_blowing(self, storm: Storm, day: Day) -> Bool {
+  @storm_days.has((storm, day % days_per_year))
+}
 
 // Returns the chance that a storm rises in the west on this day.
 pub fn storminess(day: Day) -> F64 {
@@ -96,6 +101,7 @@ fn Sea.add_storm(edit self, storm: Storm, first_day: Day, edit rng: random.Rng) 
 // Where two winds meet, the stronger prevails.
 fn Sea.blow(edit self, weather: Weather, waters: Waters, first_day: Day, days: Int) {
   for day in first_day..first_day + days {
+    if weather.storm is some(storm) { _ = @storm_days.add((storm, day % days_per_year)) }
     edit sky = @skies[index(day, waters)]
     if Int(weather.wind) > Int(sky.wind) { sky = weather }
   }
