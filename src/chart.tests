@@ -49,6 +49,12 @@ test "a gale that's still blowing on 30 December wasn't reported as over on the 
   expect reports["23 Dec"].contains("St Luke's gale has run into another storm")
 }
 
+test "the two gales on the first day of game 768 have different names" {
+  report = weather_report(Game(768).sea, [], 0)
+  expect report.count("gale is blowing") == 2
+  expect report.count("St Swithin's gale") == 1
+}
+
 type DayOfWeek = Int where 1 <= it <= 7
 type Force = Int where 0 <= it <= 2
 
