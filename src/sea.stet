@@ -9,7 +9,12 @@ pub type Wind = fair | calm | gale | storm | tempest
 
 pub fn Wind.is_stormy(self) -> Bool { self is :gale | :storm | :tempest }
 
-pub data Storm { number: Size, peak: Wind }
+// The sea holds a year of weather, which then repeats, so that no voyage can outlast it.
+const days_per_year = 365
+
+// At most one storm rises each day.
+pub type StormNumber = Int where 0 <= it < days_per_year
+pub data Storm { number: StormNumber, peak: Wind }
 pub data Weather { wind: Wind, storm: Storm? = none }
 
 const saints: List<Text> = [
@@ -20,9 +25,6 @@ const saints: List<Text> = [
 ]
 
 pub fn Storm.title(self) -> Text { "St {saints[@number % saints.size]}'s {@peak.name}" }
-
-// The sea holds a year of weather, which then repeats, so that no voyage can outlast it.
-const days_per_year = 365
 
 // `skies` has only the wind that prevails, so a storm that another hides is only in `storm_days`.
 pub type Sea { skies: List<Weather>, storm_days: Set<(Storm, Day)> = Set() }

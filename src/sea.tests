@@ -51,3 +51,9 @@ test "a calm doesn't blow out a storm" {
   expect [3, 4, 5, 6, 7].map(day => sea.weather(day, :biscay).wind)
     == [:fair, :calm, :gale, :calm, :fair]
 }
+
+test "every storm has its own name, even if one rises on each day of the year" {
+  peak = each(Wind.gale, Wind.storm, Wind.tempest)
+  titles = List.filled_by(days_per_year, number => Storm { number, peak }.title())
+  expect Set.of(titles).size == days_per_year
+}
