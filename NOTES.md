@@ -23,7 +23,7 @@
 ## Other rules
 - Every voyage goes out and comes home again, and begins the day after the player signs.
 - Where two storms meet, the chart, the reports and the logs have only the stronger wind. The other
-  storm goes on, and isn't said to have blown itself out until it has.
+  storm goes on, and isn't said to have blown itself out until it has. No two storms share a name.
 - The causes are storm, pirates, fire and leak. The captain chooses which his policy names, and
   always names storm. A bad hull is likelier to come with a request for cover against leaks.
 - The loss that's shown for a ship is the average for her season, lane and named causes. It takes no

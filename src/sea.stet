@@ -24,7 +24,16 @@ const saints: List<Text> = [
   "Thomas", "Stephen", "Hilary", "Agnes", "Vincent", "Bride", "Blaise", "Agatha", "David", "Chad",
 ]
 
-pub fn Storm.title(self) -> Text { "St {saints[@number % saints.size]}'s {@peak.name}" }
+// A stormy year runs out of saints, and goes on to their namesakes from each of these towns.
+const towns: List<Text> = [
+  "York", "Ely", "Bath", "Wells", "Ripon", "Tours", "Siena", "Padua", "Rome",
+]
+
+pub fn Storm.title(self) -> Text {
+  round = @number / saints.size
+  of_town = if round == 0 { "" } else { " of {towns[round - 1]}" }
+  "St {saints[@number % saints.size]}{of_town}'s {@peak.name}"
+}
 
 // `skies` has only the wind that prevails, so a storm that another hides is only in `storm_days`.
 pub type Sea { skies: List<Weather>, storm_days: Set<(Storm, Day)> = Set() }
