@@ -195,3 +195,13 @@ test "a seed gives a ship the same voyage, whatever else the player does" {
 
   expect shared.size > 5 and shared.all(pair => pair == (true, true))
 }
+
+test "word of a ship that's wrecked on 2 November, when she's due, comes by the 20th" {
+  var game = Game(23)
+  while game.today < 91 { game.pass_day() }
+  salamander = game.offers[0]
+  (_, voyage) = salamander.set_sail(game.sea)
+  due = salamander.ship.passage.due()
+  expect voyage.is_lost and voyage.log.last()?.day == due and calendar.text(due) == "2 Nov"
+  expect calendar.text(voyage.news_day) == "20 Nov"
+}
