@@ -98,11 +98,12 @@ pub fn sail(sea: Sea, passage: Passage, hull: Hull, luck: u64) -> Voyage {
 
   // News comes after the log's last day, and word of a wreck 8 to 18 days after she was due or
   // lost.
-  spec end = passage.sails + result.log.size
   claim if result.is_lost {
-    8 <= result.news_day - max(end, passage.due()) <= 18
+    result.log.last() is some(wreck)
+      and wreck.loss is not none
+      and 8 <= result.news_day - max(wreck.day, passage.due()) <= 18
   } else {
-    result.news_day == end
+    result.news_day == passage.sails + result.log.size
   }
 
   route = passage.lane.route()
