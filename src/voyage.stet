@@ -127,7 +127,8 @@ pub fn sail(sea: Sea, passage: Passage, hull: Hull, luck: u64) -> Voyage {
 
     // Word of a wreck is slow, so at first she looks like any other late ship.
     if mishap is some(suffered) and suffered.is_fatal {
-      return Voyage { log, is_lost: true, news_day: max(day, passage.due()) + rng.between(8, 18) }
+      news_day = max(entry.day, passage.due()) + rng.between(8, 18)
+      return Voyage { log, is_lost: true, news_day }
     }
 
     pace = if worth < passage.value { hull.pace * 0.7 } else { hull.pace }
