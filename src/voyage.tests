@@ -47,3 +47,21 @@ test "ships that meet have the same weather in their logs" (seed: u16, ships: Li
     }
   }
 }
+
+// The proofs say that logs agree. This says that the weather in a log is the weather that she met.
+test "only the weather in her log harms or delays a ship" (
+  seed: u16,
+  lane: Lane,
+  hull: Hull,
+  sails: u8,
+  luck: u64,
+) {
+  var rng = random.new(seed), as_logged = Sea.fair()
+  passage = Passage { lane, value: 240_000, sails }
+  sailed = sail(Sea(edit rng), passage, hull, luck)
+  for entry in sailed.log {
+    as_logged = as_logged.with_spell(entry.weather, entry.waters, entry.day, 1)
+  }
+
+  expect sail(as_logged, passage, hull, luck) == sailed
+}
