@@ -1,6 +1,6 @@
 import ./game { Game }
 import ./sea { Storm, Weather }
-import ./staged { flat, passed, signed, tempest_in_biscay }
+import ./staged { busy_game, flat, passed, signed, tempest_in_biscay }
 
 fn three_ships() -> List<Risk> {
   [signed(1, :lisbon, [:storm], 0), signed(2, :smyrna, [:storm], 0), signed(3, :riga, [:storm], 0)]
@@ -32,25 +32,17 @@ test "a ship that was passed on is neither on the chart nor in the weekly report
     == weather_report(tempest_in_biscay(), three_ships(), 7)
 }
 
+fn report_in(state: Game) -> Text { flat(weather_report(state.sea, state.risks, state.today)) }
+
 test "a gale that's still blowing on 30 December wasn't reported as over on the 23rd" {
-  var state = Game(2), reports = Map<Text, Text>()
-  while state.is_open_for_business() {
-    reports[calendar.text(state.today)] = flat(weather_report(state.sea, state.risks, state.today))
-    for each in copy state.offers {
-      _ = state.quote(each.ship.number, 1)
-      _ = state.sign(each.ship.number, 1)
-    }
-
-    state.pass_day()
-  }
-
-  expect reports["30 Dec"].contains("St Luke's gale is blowing")
-  expect not reports["23 Dec"].contains("St Luke's gale has blown itself out")
-  expect reports["23 Dec"].contains("St Luke's gale has run into another storm")
+  expect report_in(busy_game(2, 182)).contains("St Luke's gale is blowing")
+  earlier = report_in(busy_game(2, 175))
+  expect not earlier.contains("St Luke's gale has blown itself out")
+  expect earlier.contains("St Luke's gale has run into another storm")
 }
 
 test "the two gales on the first day of game 768 have different names" {
-  report = weather_report(Game(768).sea, [], 0)
+  report = report_in(Game(768))
   expect report.count("gale is blowing") == 2
   expect report.count("St Swithin's gale") == 1
 }

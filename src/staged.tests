@@ -1,4 +1,5 @@
 // Ships and seas that are made to order, for other modules' tests.
+import ./game { Game }
 import ./lanes { Lane }
 import ./money
 import ./offer { Ship }
@@ -50,6 +51,26 @@ pub fn passed(number: Int, lane: Lane, fate: Fate, today: Int) -> Risk {
   held.pass_on(money.pounds(90))
   _ = held.settle(today)
   held
+}
+
+// Returns a game in which the player has signed for 1% of every ship, and inspected one a week, as
+// it stands on this day.
+pub fn busy_game(seed: u64, today: Int) -> Game {
+  var state = Game(seed)
+  while state.today < today and state.ending() is none {
+    for seat, each in copy state.offers {
+      if seat == 0 and state.ledger.purse() >= game.inspection_fee {
+        _ = state.inspect(each.ship.number)
+      }
+
+      _ = state.quote(each.ship.number, 1)
+      _ = state.sign(each.ship.number, 1)
+    }
+
+    state.pass_day()
+  }
+
+  state
 }
 
 // Undoes line breaks and padding, so that a test can look for a sentence.
