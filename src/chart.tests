@@ -73,3 +73,12 @@ test "a storm is reported as over just when it is, however storms overlap" (spel
     expect page.contains("{title} has blown itself out") == (page.contains(title) and is_over)
   }
 }
+
+test "each day's storm is in just one weekly report" {
+  day = each(5..=14)
+  gale = Weather { wind: :gale, storm: Storm { number: 0, peak: :gale } }
+  sea = Sea.fair().with_spell(gale, :biscay, day, 1)
+  for sitting in [7, 14, 21] {
+    expect weather_report(sea, three_ships(), sitting).is_empty() == (sitting != day.round_up(7))
+  }
+}

@@ -112,3 +112,19 @@ test "the news tells each loss by its real cause, and says which aren't covered"
     }
   }
 }
+
+test "other news doesn't repeat that two losses were the same storm" {
+  wrecks = [1, 2].map(number => settled(number, :lisbon, [:storm], :wrecked_by_storm))
+  later = settled(3, :jamaica, [:storm], :unharmed)
+  page = flat(of_day(wrecks + [later], later.outcome?.voyage.news_day else panic("she's settled")))
+  expect page.contains("is safe home") and not page.contains("same storm")
+}
+
+test "the book has each ship's lane and due day, and her hull if it was inspected" {
+  expect book(busy_game(7, 7)).lines().map(flat) == [
+    "No. Ship Lane Hull Due Reckoned At risk",
+    "1 Fortune Lisbon worn 19 Jul Biscay £69",
+    "2 Cormorant Newfoundland ? 3 Aug Soundings £59",
+    "3 Success Jamaica ? 11 Aug Soundings £55",
+  ]
+}

@@ -1,5 +1,5 @@
 import ./money { pounds }
-import ./staged { settled, signed, tempest_in_biscay }
+import ./staged { busy_game, settled, signed, tempest_in_biscay }
 
 const swithin = Storm { number: 0, peak: :tempest }
 
@@ -30,4 +30,24 @@ test "a storm's toll counts the ships that met it, those it struck, and what the
 test "a toll says nothing of a ship that there's no news of" {
   expect tolls([signed(1, :lisbon, [:storm], staged.luck_for(:lisbon, :wrecked_by_storm))])
     .is_empty()
+}
+
+test "a storm is blamed for its own damage, and for no other loss" (seed: u64) {
+  set_time_limit(120s)
+  risks = busy_game(seed, 200).risks
+  for storm, toll in tolls(risks) {
+    var struck = List<Text>(), damage = 0
+    for risk in risks {
+      outcome = risk.outcome else continue
+      for entry in outcome.voyage.log {
+        if entry.weather.storm == storm and entry.loss is some(loss) and loss.cause == :storm {
+          _ = struck.push_unique(risk.ship.name)
+          damage += loss.amount
+        }
+      }
+    }
+
+    // The player has 1% of each ship. Her bill is rounded to a penny, and so is the storm's part.
+    expect toll.struck == struck and (toll.cost * 100 - damage).abs() <= 200 * struck.size
+  }
 }

@@ -27,3 +27,8 @@ test "ruin says what's owed" {
 }
 
 expect flat(text(:retired, game.capital, [])).ends_with("You have at least enjoyed the coffee.")
+
+test "the verdict doesn't count an inspected ship as uninspected" {
+  fortune = staged.busy_game(7, 50).risks[0]
+  expect flat(by_hull([fortune])).contains("worn 1 0 ")
+}
