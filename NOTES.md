@@ -6,6 +6,13 @@
   and "the covered loss" is all of her losses from the causes that her policy names.
 - SPEC.md gives the game no end. Here it lasts from July to December, or until the player retires or
   is ruined.
+- SPEC.md says that payments add up to the covered loss, but not what happens if the player can't
+  pay. Here the claim that ruins the player is charged in full, as a debt, and the game ends with any
+  ships at sea unsettled. Should the other underwriters make up the shortfall and take those ships?
+- SPEC.md doesn't say how true the odds that are shown should be. Here they're a rough estimate, which
+  can be two fifths too high for a rotten hull that's insured only against storms: 19.8% is shown for
+  Riga in late July, and such ships lose about 14%. Captains go by the same figure, so those ships pay
+  better than they seem to. Should it be refitted? That would change every seed's prices.
 
 ## Rules that must always hold
 1. Ships in the same waters on the same day meet the same weather.
@@ -26,7 +33,7 @@
   storm goes on, and isn't said to have blown itself out until it has. No two storms share a name.
 - The causes are storm, pirates, fire and leak. The captain chooses which his policy names, and
   always names storm. A bad hull is likelier to come with a request for cover against leaks.
-- The loss that's shown for a ship is the average for her season, lane and named causes. It takes no
+- The loss that's shown for a ship is an estimate for her season, lane and named causes. It takes no
   account of the storms that are on the chart, and nor does her captain.
 - A price that a captain has accepted can't be changed, but the player needn't sign. The player signs
   for a ship once at most. Captains leave at the end of the week.
@@ -42,6 +49,7 @@
   still counts as at sea, and as an arrival or a wreck.
 - The player may sign for more than the purse holds, but can't inspect or pass on credit. A claim is
   charged in full even if the purse can't meet it, and a day that ends in debt ends the game in ruin.
+  The closing table of hulls then leaves out the ships that are still at sea.
 - After New Year no captains come, and the weeks go on until there's news of every ship. `retire`
   runs through those weeks at once, with no chance to pass a ship on.
 - Any command can be shortened, apart from `retire` and `quit`. The end of the input quits. A game

@@ -39,9 +39,10 @@ here, they stop short of what's typed and printed.
 
 - **Weather.** Every ship that you sign for sails the game's one sea, which never changes. Two ships
   have the same weather in their logs whenever they're in the same waters on the same day. Storm
-  damage only happens on a stormy day, and no ship loses more than she's worth.
+  damage only happens on a stormy day, and no ship loses more than she's worth. That no weather
+  but what's in her log harms or delays her is only tested.
 - **Haggling.** Other things being equal, a captain with a worse hull is at least as eager to take
-  any price. A price is agreed only if he says yes to it.
+  any price. A price is agreed only if he says yes to it. That he's ever more eager is only tested.
 - **Signing.** The shares on a slip never exceed the whole, and those on a policy make exactly the
   whole. Your policy has the causes that the captain offered, the lines that were on his slip and
   the share that you signed for. The premium is the agreed rate on that share.
@@ -71,9 +72,14 @@ here, they stop short of what's typed and printed.
   policies, the ledger, the book, the claims in the news and every row of the printed accounts.
 - That the offers, the book, the chart, the weekly report, the accounts and the refusals are the
   same in games that differ only in uninspected hulls, unheard fates and the weather to come.
-- When captains come and go, and that you get two inspections a week.
-- How storms move, the odds that you're shown and that captains go by, and the market's rate for an
-  overdue ship.
+- That the printed logs and news have the right weather and causes, and that a storm is blamed for
+  just its own damage.
+- When captains come and go, that each ship has her own number, that you get two inspections a week,
+  and that the game ends when it should.
+- How storms move, that each has its own name, and that none is reported as over until it is.
+- The odds that you're shown and that captains go by. They're within a fifth of the real losses, over
+  a whole season, for policies that name all four causes. One offer's can be further out (NOTES.md).
+- The market's rate for an overdue ship.
 - The balance: careful play mostly gains, blind trust mostly loses, and large shares risk ruin.
 - The wording and layout of the pages.
 
