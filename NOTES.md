@@ -1,18 +1,12 @@
 # Notes
 
 ## Open questions
-- SPEC.md doesn't say who bears the part of a risk that nobody has signed for. Here the other
-  underwriters in the room take up the rest before the ship sails, so every ship is covered in full,
-  and "the covered loss" is all of her losses from the causes that her policy names.
-- SPEC.md gives the game no end. Here it lasts from July to December, or until the player retires or
-  is ruined.
-- SPEC.md says that payments add up to the covered loss, but not what happens if the player can't
-  pay. Here the claim that ruins the player is charged in full, as a debt, and the game ends with any
-  ships at sea unsettled. Should the other underwriters make up the shortfall and take those ships?
-- SPEC.md doesn't say how true the odds that are shown should be. Here they're a rough estimate, which
-  can be two fifths too high for a rotten hull that's insured only against storms: 19.8% is shown for
-  Riga in late July, and such ships lose about 14%. Captains go by the same figure, so those ships pay
-  better than they seem to. Should it be refitted? That would change every seed's prices.
+- `worst N SHARE` is "as if I'd signed", but needs no agreed price, so which purse do its marks go
+  by? Here it's the purse that signing would leave: less the Widow's price, and with the premium only
+  if a rate has been agreed.
+- The ticket's list of what the Widow's price goes by has no weather in it, so here she ignores the
+  chart, as the captains do. A player who buys cover only when a tempest is near can beat her.
+  Should she read the chart?
 
 ## Rules that must always hold
 1. Ships in the same waters on the same day meet the same weather.
@@ -26,15 +20,25 @@
    never more than I was told was at risk.
 9. Until there's news of a ship, nothing that I'm shown depends on her fate, or on a hull that I
    haven't inspected. Only her age, her causes and her captain's replies hint at the hull.
+10. For each storm and treaty, the Widow has repaid exactly its known cost above my keep, once, and
+    never anything for another cause or ship.
+11. Every penny to or from the Widow is in the accounts once, and a treaty changes nothing that an
+    owner is paid.
+12. Neither `worst` nor the Widow's price gives away a fate, an uninspected hull or the weather to
+    come.
 
 ## Other rules
+- A game lasts from July to December, or until the player retires or is ruined.
+- The other underwriters take up the rest of a risk before the ship sails, so "the covered loss" is
+  all of her losses from the causes that her policy names.
 - Every voyage goes out and comes home again, and begins the day after the player signs.
 - Where two storms meet, the chart, the reports and the logs have only the stronger wind. The other
   storm goes on, and isn't said to have blown itself out until it has. No two storms share a name.
 - The causes are storm, pirates, fire and leak. The captain chooses which his policy names, and
   always names storm. A bad hull is likelier to come with a request for cover against leaks.
-- The loss that's shown for a ship is an estimate for her season, lane and named causes. It takes no
-  account of the storms that are on the chart, and nor does her captain.
+- The loss that's shown for a ship is a rough estimate for her season, lane and named causes, and can
+  be two fifths too high for a rotten hull that's insured only against storms. It takes no account
+  of the storms that are on the chart, and nor does her captain.
 - A price that a captain has accepted can't be changed, but the player needn't sign. The player signs
   for a ship once at most. Captains leave at the end of the week.
 - A rate goes from 0.1% to 100% in tenths, and a share from 1% to 100% in whole numbers. A premium,
@@ -49,8 +53,37 @@
   still counts as at sea, and as an arrival or a wreck.
 - The player may sign for more than the purse holds, but can't inspect or pass on credit. A claim is
   charged in full even if the purse can't meet it, and a day that ends in debt ends the game in ruin.
-  The closing table of hulls then leaves out the ships that are still at sea.
+  Ships that are still at sea are then never settled, and the closing table of hulls leaves them out.
 - After New Year no captains come, and the weeks go on until there's news of every ship. `retire`
   runs through those weeks at once, with no chance to pass a ship on.
 - Any command can be shortened, apart from `retire` and `quit`. The end of the input quits. A game
   isn't saved, and one that's quit gets no last accounts.
+
+### `worst`
+- A gathering is the sum at risk on the ships that are reckoned to be in the same waters on one day.
+  `worst` has each waters' largest from tomorrow on, at its earliest day. The largest comes first,
+  then the earlier day, then the waters' name. Sums greater than the purse are marked.
+- It leaves out empty waters, and ships that are settled or passed on. A last line totals the ships
+  with no reckoning left, which are those that are due tomorrow or earlier.
+- `worst N SHARE` changes nothing, and refuses a wrong ship or share as `sign` does.
+
+### Treaties
+- A keep is in whole pounds from 250 to 10,000, typed as plain digits. Setting it, and `treaty off`,
+  are free. It covers the inspected ships that are signed from then on, and each stays under the keep
+  that she was signed at. Ships at the same keep make one treaty, even with a break between them, and
+  each treaty is counted alone.
+- The Widow is paid at signing, which is refused if the purse and the premium together can't meet her
+  price. While a keep is in force, `worst N SHARE` and the receipt give that price, or say why the
+  ship isn't covered.
+- Her price is her estimate of what the ship adds to her payments, rounded up to a penny. It goes by
+  hull, season, lane, share, keep and the treaty's other ships that are still at risk, and never by
+  the agreed rate. Crowding the same waters makes it dearer. A larger share is never cheaper, and it
+  never exceeds the sum at risk. It's nothing while all that's at risk in the treaty is within the keep.
+- Over many games she takes 5% to 35% more than she pays back.
+- A storm's cost on a ship is the part of the player's payment that the news blames on it, edge
+  included. She repays what its costs on a treaty's ships come to above the keep, on each claim's
+  day, before ruin is judged, and also after `retire`. The news names the storm and the sum.
+- Claims, sums at risk and what a storm is said to have cost are all shown before her repayments. A
+  ship that's passed on adds no cost, and brings no refund.
+- The accounts have her two rows, and the closing page her totals, once any money has gone to or from
+  her. Cover that cost nothing doesn't count. `book` has a column of keeps while a ship in it has one.
