@@ -11,6 +11,7 @@ pub type Command =
   | offers
   | book
   | chart
+  | worst
   | log(Int)
   | accounts
   | help
@@ -28,6 +29,7 @@ pub table Verb | form: Str      | purpose: Str {
   offers       | "offers"       | "see who's at your table"
   book         | "book"         | "list your ships at sea"
   chart        | "chart"        | "see the storms, the lanes, and where your money is"
+  worst        | "worst"        | "see where your ships will crowd together"
   log          | "log N"        | "read a ship's policy, and her log once there's news"
   accounts     | "accounts"     | "see this month's accounts so far"
   help         | "help"         | "see this list"
@@ -70,6 +72,7 @@ pub fn parse(line: Str) -> Command? {
     :offers => :offers
     :book => :book
     :chart => :chart
+    :worst => :worst
     :log => :log(parse_number(words[1]))
     :accounts => :accounts
     :help => :help

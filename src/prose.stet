@@ -70,6 +70,13 @@ pub fn series(items: [Text]) -> Text {
   "{items[..items.size - 1].join(", ")} and {items[items.size - 1]}"
 }
 
+// Lists ships in order, as in "Nos. 1, 2 and 3".
+pub fn ship_numbers(numbers: [Int]) -> Text {
+  title = if numbers.size == 1 { "No." } else { "Nos." }
+  "{title} {series(numbers.sorted().map(number => "{number}"))}"
+}
+
+expect ship_numbers([4]) == "No. 4" and ship_numbers([10, 2, 9]) == "Nos. 2, 9 and 10"
 expect series(["a"]) == "a" and series(["a", "b", "c"]) == "a, b and c"
 expect labeled("7", "word ".repeat(15)) == "     7  {"word ".repeat(13)}word\n        word\n"
 expect columns([["a", "£1"], ["bb", "£20"]], "lr") == "  a    £1\n  bb  £20\n"

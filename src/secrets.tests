@@ -61,7 +61,7 @@ fn observe(state: Game) -> List<Text> {
     seen += answers(state, ["quote {number} 5"]).filter(page => not page.starts_with("Captain"))
   }
 
-  seen + answers(state, ["offers", "book", "chart", "accounts"])
+  seen + answers(state, ["offers", "book", "chart", "worst", "accounts"])
 }
 
 // Returns what was seen, which is the same in the game and its twins.
@@ -147,6 +147,8 @@ test "secrets are kept on every page and in every refusal" {
     "\"pass\" costs",
     "By your reckoning it caught",
     "no word of her yet",
+    "Worst day",
+    "no reckoning left",
     "Accounts to 31 July",
     "== RUINED",
   ] {

@@ -4,6 +4,7 @@ import ./calendar
 import ./chart
 import ./command { Command, Mistake }
 import ./game { Ending, Game, Refusal }
+import ./gatherings
 import ./money
 import ./news
 import ./prose { paragraph }
@@ -34,6 +35,7 @@ fn Session.obey(edit self, order: Command) -> Text {
     :offers => table_talk.offers(@game)
     :book => news.book(@game)
     :chart => chart.draw(@game.sea, @game.risks, @game.today)
+    :worst => gatherings.page(gatherings.stakes(@game.risks), @game.ledger.purse(), @game.today)
     :log(number) => news.papers(@game.risks[@game.page_of(number)], @game.today)
     :accounts => @accounts()
     :help => table_talk.help()

@@ -37,7 +37,7 @@ fn lines_for(move: Move, game: Game) -> List<Text> {
       .map(risk => "pass {risk.ship.number}")
     :pass(number) => ["pass {number}"]
     :log(number) => ["log {number}"]
-    :look => ["offers", "chart", "help"]
+    :look => ["offers", "chart", "worst", "help"]
     :nonsense(text) => ["x{text}"]
   }
 }
