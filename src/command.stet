@@ -12,6 +12,7 @@ pub type Command =
   | book
   | chart
   | worst
+  | worst_if_signed(Int, Share)
   | log(Int)
   | accounts
   | help
@@ -20,21 +21,22 @@ pub type Command =
 
 pub type Mistake = unknown_word | usage(Verb) | bad_number | bad_rate | bad_share
 
-pub table Verb | form: Str      | purpose: Str {
-  inspect      | "inspect N"    | "go over the hull of ship N"
-  quote        | "quote N RATE" | "name your price, as a percentage of what you'd insure"
-  sign         | "sign N SHARE" | "take that percentage of her risk, at the agreed price"
-  pass         | "pass N"       | "pay old Quill to take an overdue ship off your hands"
-  next         | "next"         | "let a week go by"
-  offers       | "offers"       | "see who's at your table"
-  book         | "book"         | "list your ships at sea"
-  chart        | "chart"        | "see the storms, the lanes, and where your money is"
-  worst        | "worst"        | "see where your ships will crowd together"
-  log          | "log N"        | "read a ship's policy, and her log once there's news"
-  accounts     | "accounts"     | "see this month's accounts so far"
-  help         | "help"         | "see this list"
-  retire       | "retire"       | "take no more risks, and wait for your ships"
-  quit         | "quit"         | "leave at once"
+// What a form has in brackets can be left out.
+pub table Verb | form: Str         | purpose: Str {
+  inspect      | "inspect N"       | "go over the hull of ship N"
+  quote        | "quote N RATE"    | "name your price, as a percentage of what you'd insure"
+  sign         | "sign N SHARE"    | "take that percentage of her risk, at the agreed price"
+  pass         | "pass N"          | "pay old Quill to take an overdue ship off your hands"
+  next         | "next"            | "let a week go by"
+  offers       | "offers"          | "see who's at your table"
+  book         | "book"            | "list your ships at sea"
+  chart        | "chart"           | "see the storms, the lanes, and where your money is"
+  worst        | "worst [N SHARE]" | "see where your ships will crowd, or would if you signed"
+  log          | "log N"           | "read a ship's policy, and her log once there's news"
+  accounts     | "accounts"        | "see this month's accounts so far"
+  help         | "help"            | "see this list"
+  retire       | "retire"          | "take no more risks, and wait for your ships"
+  quit         | "quit"            | "leave at once"
 }
 
 // Any word can be shortened, and the first that matches is meant. Those that end the game can't.
@@ -61,7 +63,8 @@ pub fn parse(line: Str) -> Command? {
   lowered = line.lower_ascii()
   words = lowered.words().list()
   verb = find_verb(try words.first()) else fail Mistake.unknown_word
-  if words.size != verb.form.words().count() { fail Mistake.usage(verb) }
+  is_bare = words.size == 1 and verb.form.contains("[")
+  if not is_bare and words.size != verb.form.words().count() { fail Mistake.usage(verb) }
 
   match verb {
     :inspect => :inspect(parse_number(words[1]))
@@ -72,7 +75,8 @@ pub fn parse(line: Str) -> Command? {
     :offers => :offers
     :book => :book
     :chart => :chart
-    :worst => :worst
+    :worst if words.size == 1 => :worst
+    :worst => :worst_if_signed(parse_number(words[1]), parse_share(words[2]))
     :log => :log(parse_number(words[1]))
     :accounts => :accounts
     :help => :help
@@ -85,9 +89,11 @@ expect parse("  Quote 12  7.5% ") == :quote(12, 7.5)
 expect parse("q 1 100") == :quote(1, 100)
 expect parse("s 3 25%") == :sign(3, 25)
 expect parse(" ") is none
+expect parse("w") == :worst and parse("worst 3 20%") == :worst_if_signed(3, 20)
+expect parse(each("worst 3", "worst 3 4 5")) fails :usage(:worst)
 expect parse("quit") == :quit
 expect parse(each("r", "qui", "dance")) fails :unknown_word
 expect parse(each("sign 3", "sign 3 4 5")) fails :usage(:sign)
 expect parse("inspect 99999999999999999999") fails :bad_number
 expect parse("quote 1 {each("0", "-1", "100.1", "7.55", "ten", "%")}") fails :bad_rate
-expect parse("sign 1 {each("0", "-5", "101", "2.5")}") fails :bad_share
+expect parse("{each("sign", "worst")} 1 {each("0", "-5", "101", "2.5")}") fails :bad_share

@@ -5,7 +5,7 @@ import ./ledger { Item, Ledger, Posting }
 import ./market
 import ./money { Pence, Rate }
 import ./names
-import ./offer { Offer, Reply }
+import ./offer { Offer, Reply, Ship }
 import ./policy { Share }
 import ./risk { Risk }
 import ./sea { Sea }
@@ -186,6 +186,22 @@ pub fn Game.quote(edit self, number: Int, rate: Rate) -> (Offer, Reply) {
   if @offers[seat].talks is :agreed(agreed) { fail Refusal.price_is_agreed(agreed) }
   reply = @offers[seat].hear(rate)
   (@offers[seat], reply)
+}
+
+// How things would stand if the player signed for a share of a ship.
+pub data Prospect { ship: Ship, at_risk: Pence, purse: Int }
+
+// The purse has the premium only if a price has been agreed.
+pub fn Game.prospect(self, number: Int, share: Share) -> Prospect {
+  claim succeeds == (@seat(number) is some(at) and share <= @offers[at].slip.open_share())
+
+  offered = @offers[@seat_of(number)]
+  open = offered.slip.open_share()
+  if share > open { fail Refusal.share_too_large(open) }
+
+  at_risk = risk.part_of(offered.ship.passage.value, share)
+  premium = if offered.talks is :agreed(rate) { money.price(at_risk, rate) } else { 0 }
+  Prospect { ship: offered.ship, at_risk, purse: @ledger.purse() + premium }
 }
 
 pub fn Game.sign(edit self, number: Int, share: Share) -> Risk {

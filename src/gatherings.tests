@@ -29,6 +29,43 @@ test "worst has each waters' largest gathering, and then the ships with no recko
   ]
 }
 
+test "worst can count a share that isn't signed for, and changes nothing" {
+  var playing = two_ships()
+  expect lines_of(playing.answer("worst 3 20")) == [
+    "If you signed for 20% of the Success:",
+    "Waters Worst day Ships At risk",
+    "Channel 2 Jul Nos. 1, 2 and 3 £2,725 !!",
+    "Soundings 5 Jul Nos. 2 and 3 £1,690",
+    "Azores 9 Jul No. 3 £1,100",
+    "Caribbean 15 Jul No. 3 £1,100",
+    "Biscay 5 Jul No. 1 £1,035",
+    "Rockall 9 Jul No. 2 £590",
+    "Grand Banks 14 Jul No. 2 £590",
+    "!! marks a sum that's greater than a purse of £2,048 15s.",
+  ]
+
+  untouched = two_ships().game
+  expect playing.game.offers == untouched.offers and playing.game.risks == untouched.risks
+  expect playing.game.ledger == untouched.ledger
+}
+
+test "worst refuses a wrong ship or share as sign does" {
+  var playing = two_ships()
+  _ = playing.answer("quote 3 3")
+  operands = each("3 61", "9 10", "1 10", "3 0", "3 101", "x 10")
+  expect playing.answer("worst {operands}") == playing.answer("sign {operands}")
+  expect playing.game.risks.size == 2
+}
+
+test "once a price is agreed, worst shows beforehand just what it does after signing" {
+  var playing = two_ships()
+  _ = playing.answer("quote 3 3")
+  share = each(7, 8, 60)
+  foreseen = playing.answer("worst 3 {share}").cut('\n').1
+  _ = playing.answer("sign 3 {share}")
+  expect foreseen == playing.answer("worst")
+}
+
 test "ships that are settled or passed on have no stake" {
   risks = [
     settled(1, :lisbon, [:storm], :unharmed),

@@ -41,7 +41,7 @@ pub type Risk {
       and outcome.payments == @policy.settle(@voyage.losses())
   }
 
-fn part_of(value: Pence, share: Int) -> Pence { value * share / 100 }
+pub fn part_of(value: Pence, share: Int) -> Pence { value * share / 100 }
 
 // Says that this is the Risk that the player gets by signing for a share of an offer.
 pub spec fn Risk.is_as_agreed(self, offer: Offer, rate: Rate, share: Share, sea: Sea) -> Bool {

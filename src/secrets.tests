@@ -56,7 +56,7 @@ fn observe(state: Game) -> List<Text> {
   var seen: List<Text> = [resume(state).sitting(), verdict.text(:ruined, -1, state.risks)]
   for number in numbers {
     lines: List<Text> = ["log {number}", "sign {number} 100", "sign {number} 1", "pass {number}"]
-    seen += answers(state, lines + ["log {number}"])
+    seen += answers(state, ["worst {number} 30", "worst {number} 100"] + lines + ["log {number}"])
     seen += answers(state, ["inspect {number}"]).filter(page => not page.starts_with("You row out"))
     seen += answers(state, ["quote {number} 5"]).filter(page => not page.starts_with("Captain"))
   }
@@ -148,6 +148,7 @@ test "secrets are kept on every page and in every refusal" {
     "By your reckoning it caught",
     "no word of her yet",
     "Worst day",
+    "If you signed for 30%",
     "no reckoning left",
     "Accounts to 31 July",
     "== RUINED",

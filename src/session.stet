@@ -4,9 +4,10 @@ import ./calendar
 import ./chart
 import ./command { Command, Mistake }
 import ./game { Ending, Game, Refusal }
-import ./gatherings
+import ./gatherings { Stake }
 import ./money
 import ./news
+import ./policy { Share }
 import ./prose { paragraph }
 import ./table_talk
 import ./verdict
@@ -36,6 +37,7 @@ fn Session.obey(edit self, order: Command) -> Text {
     :book => news.book(@game)
     :chart => chart.draw(@game.sea, @game.risks, @game.today)
     :worst => gatherings.page(gatherings.stakes(@game.risks), @game.ledger.purse(), @game.today)
+    :worst_if_signed(number, share) => @worst_if_signed(number, share)
     :log(number) => news.papers(@game.risks[@game.page_of(number)], @game.today)
     :accounts => @accounts()
     :help => table_talk.help()
@@ -48,6 +50,13 @@ fn Session.obey(edit self, order: Command) -> Text {
       paragraph("You pay for your coffee and slip out.")
     }
   }
+}
+
+fn Session.worst_if_signed(self, number: Int, share: Share) -> Text {
+  prospect = @game.prospect(number, share)
+  stake = Stake { number, passage: prospect.ship.passage, sum: prospect.at_risk }
+  paragraph("If you signed for {share}% of the {prospect.ship.name}:")
+    + gatherings.page(gatherings.stakes(@game.risks) + [stake], prospect.purse, @game.today)
 }
 
 fn Session.accounts(self) -> Text { accounts.of_month(@game.risks, @game.ledger, @game.today) }
