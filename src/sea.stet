@@ -57,6 +57,20 @@ pub fn storminess(day: Day) -> F64 {
   }
 }
 
+// Each of these is equally likely for a new storm.
+pub const peaks: List<Wind> = [
+  :gale,
+  :gale,
+  :gale,
+  :gale,
+  :storm,
+  :storm,
+  :storm,
+  :storm,
+  :tempest,
+  :tempest,
+]
+
 // Returns a sea with a fair wind everywhere.
 pub fn Sea.fair() -> Sea {
   Sea { skies: List.filled(days_per_year * Waters.all.size, Weather { wind: :fair }) }
@@ -72,12 +86,7 @@ pub fn Sea.new(edit rng: random.Rng) -> Sea {
     }
 
     if rng.chance(storminess(day)) {
-      peak: Wind = match rng.below(10) {
-        0..=3 => :gale
-        4..=7 => :storm
-        else => :tempest
-      }
-
+      peak = peaks[rng.below(peaks.size)]
       sea.add_storm(Storm { number: storm_count, peak }, day, edit rng)
       storm_count += 1
     }
@@ -86,21 +95,24 @@ pub fn Sea.new(edit rng: random.Rng) -> Sea {
   sea
 }
 
-// A storm crosses the map from west to east, wandering north and south. The waters on either side
-// of its track get a wind that's one step weaker.
-fn Sea.add_storm(edit self, storm: Storm, first_day: Day, edit rng: random.Rng) {
-  fringe: Wind? = match storm.peak {
-    :tempest => :storm
-    :storm => :gale
+// The waters on either side of a storm's track get a wind that's one step weaker.
+pub fn wind_near(peak: Wind, rows_away: Int) -> Wind? {
+  match (rows_away.abs(), peak) {
+    (0, _) => peak
+    (1, :tempest) => :storm
+    (1, :storm) => :gale
     else => none
   }
+}
 
+// A storm crosses the map from west to east, wandering north and south.
+fn Sea.add_storm(edit self, storm: Storm, first_day: Day, edit rng: random.Rng) {
   var day = first_day, row = rng.below(lanes.rows)
   for column in 0..lanes.columns {
     days = rng.between(2, 3)
     for offset in -1..=1 {
       waters = lanes.waters_at(column, row + offset) else continue
-      wind = (if offset == 0 { storm.peak } else { fringe }) else continue
+      wind = wind_near(storm.peak, offset) else continue
       @blow(Weather { wind, storm }, waters, day, days)
     }
 

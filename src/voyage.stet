@@ -19,9 +19,9 @@ pub table Hull | frailty: Int | leaks: Int | pace: F64 {
 pub const fire_chance = 0.0005
 
 // The chances on each day, for a hull of ordinary frailty.
-data Effect { wreck: F64 = 0.0, damage: F64 = 0.0, headway: F64 }
+pub data Effect { wreck: F64 = 0.0, damage: F64 = 0.0, headway: F64 }
 
-table effect(wind: Wind) -> Effect {
+pub table effect(wind: Wind) -> Effect {
   :fair    => Effect { headway: 1.0 }
   :calm    => Effect { headway: 0.25 }
   :gale    => Effect { wreck: 0.001, damage: 0.015, headway: 0.5 }
