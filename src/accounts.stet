@@ -89,15 +89,20 @@ fn cash_row(title: Str, amount: Int) -> List<Text> { [title, money.column(amount
 
 fn cash(ledger: Ledger, first: Day) -> Text {
   statement = ledger.statement(first)
-  rows = [
+  var rows: List<List<Text>> = [
     cash_row("Brought forward", statement.brought_forward),
     cash_row("Premiums", statement.premiums),
     cash_row("Claims", -statement.claims),
     cash_row("Inspections", -statement.inspections),
     cash_row("Ships passed on", -statement.passings),
-    cash_row("In your purse", ledger.purse()),
   ]
 
+  if ledger.has_treaty_money() {
+    rows.push(cash_row("Treaty premiums", -statement.treaty_premiums))
+    rows.push(cash_row("Treaty recoveries", statement.recoveries))
+  }
+
+  rows.push(cash_row("In your purse", ledger.purse()))
   prose.columns(rows, "lr")
 }
 

@@ -1,12 +1,14 @@
 // Reads what the player types.
 import ./money { Percent, Rate }
 import ./policy { Share }
+import ./treaty { Keep }
 
 pub type Command =
   | inspect(Int)
   | quote(Int, Rate)
   | sign(Int, Share)
   | pass(Int)
+  | set_keep(Keep?)
   | next
   | offers
   | book
@@ -19,7 +21,7 @@ pub type Command =
   | retire
   | quit
 
-pub type Mistake = unknown_word | usage(Verb) | bad_number | bad_rate | bad_share
+pub type Mistake = unknown_word | usage(Verb) | bad_number | bad_rate | bad_share | bad_keep
 
 // What a form has in brackets can be left out.
 pub table Verb | form: Str         | purpose: Str {
@@ -27,6 +29,7 @@ pub table Verb | form: Str         | purpose: Str {
   quote        | "quote N RATE"    | "name your price, as a percentage of what you'd insure"
   sign         | "sign N SHARE"    | "take that percentage of her risk, at the agreed price"
   pass         | "pass N"          | "pay old Quill to take an overdue ship off your hands"
+  treaty       | "treaty KEEP|off" | "insure the ships that you sign against storms, or stop"
   next         | "next"            | "let a week go by"
   offers       | "offers"          | "see who's at your table"
   book         | "book"            | "list your ships at sea"
@@ -58,6 +61,12 @@ fn parse_share(word: Str) -> Share {
   Share.of(percent) else fail Mistake.bad_share
 }
 
+fn parse_keep(word: Str) -> Keep? {
+  if word == "off" { return none }
+  pounds = word.to_int() else fail Mistake.bad_keep
+  Keep.of(pounds) else fail Mistake.bad_keep
+}
+
 // Returns none for a blank line.
 pub fn parse(line: Str) -> Command? {
   lowered = line.lower_ascii()
@@ -71,6 +80,7 @@ pub fn parse(line: Str) -> Command? {
     :quote => :quote(parse_number(words[1]), parse_rate(words[2]))
     :sign => :sign(parse_number(words[1]), parse_share(words[2]))
     :pass => :pass(parse_number(words[1]))
+    :treaty => :set_keep(parse_keep(words[1]))
     :next => :next
     :offers => :offers
     :book => :book
@@ -91,9 +101,20 @@ expect parse("s 3 25%") == :sign(3, 25)
 expect parse(" ") is none
 expect parse("w") == :worst and parse("worst 3 20%") == :worst_if_signed(3, 20)
 expect parse(each("worst 3", "worst 3 4 5")) fails :usage(:worst)
+expect parse("t 250") == :set_keep(250) and parse("Treaty OFF") == :set_keep(none)
 expect parse("quit") == :quit
 expect parse(each("r", "qui", "dance")) fails :unknown_word
 expect parse(each("sign 3", "sign 3 4 5")) fails :usage(:sign)
 expect parse("inspect 99999999999999999999") fails :bad_number
 expect parse("quote 1 {each("0", "-1", "100.1", "7.55", "ten", "%")}") fails :bad_rate
 expect parse("{each("sign", "worst")} 1 {each("0", "-5", "101", "2.5")}") fails :bad_share
+
+test "a first letter means the command that it always has" {
+  expect ["i", "q", "s", "p", "n", "o", "b", "c", "l", "a", "h"].map(
+    letter => find_verb(letter)?.name else ""
+  )
+    == [
+      "inspect", "quote", "sign", "pass", "next", "offers", "book", "chart", "log", "accounts",
+      "help",
+    ]
+}

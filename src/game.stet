@@ -9,6 +9,7 @@ import ./offer { Offer, Reply, Ship }
 import ./policy { Share }
 import ./risk { Risk }
 import ./sea { Sea }
+import ./treaty { Cover, Keep }
 
 pub const capital = money.pounds(2000)
 pub const inspection_fee = money.pounds(5)
@@ -24,6 +25,7 @@ pub type Refusal =
   | already_inspected
   | no_time_to_inspect
   | cannot_afford(Pence)
+  | cannot_afford_cover(Pence)
   | price_is_agreed(Rate)
   | no_price_agreed
   | share_too_large(open: Int)
@@ -41,6 +43,7 @@ pub type Game {
   pub readonly inspections_left: Size = 0,
   pub readonly risks: List<Risk> = [],
   pub readonly ledger: Ledger,
+  pub readonly keep: Keep? = none,
   has_retired: Bool = false,
   rng: random.Rng,
   ship_names: List<Text>,
@@ -58,6 +61,7 @@ pub type Game {
   claim @ledger.total(:premium) == @risks.sum(held => held.premium)
   claim @ledger.total(:passing) == @risks.sum(held => held.passed_for else 0)
   claim @ledger.total(:claim_paid) == @risks.sum(held => held.claim_paid())
+  claim @ledger.total(:treaty_premium) == @risks.sum(held => held.cover?.price else 0)
 
   // Nothing changes the weather or rewrites the ledger, and each posting is dated as it's made.
   claim every method {
@@ -188,12 +192,24 @@ pub fn Game.quote(edit self, number: Int, rate: Rate) -> (Offer, Reply) {
   (@offers[seat], reply)
 }
 
+// Sets the keep for the ships that are signed from now on. With none, they aren't covered.
+pub fn Game.set_keep(edit self, keep: Keep?) {
+  claim identical(self, Game { ..old self, keep })
+
+  @keep = keep
+}
+
+fn Game.cover_for(self, offered: Offer, share: Share) -> Cover? {
+  treaty.cover_for(offered, share, try @keep, @risks)
+}
+
 // How things would stand if the player signed for a share of a ship.
-pub data Prospect { ship: Ship, at_risk: Pence, purse: Int }
+pub data Prospect { ship: Ship, at_risk: Pence, cover: Cover?, purse: Int }
 
 // The purse has the premium only if a price has been agreed.
 pub fn Game.prospect(self, number: Int, share: Share) -> Prospect {
   claim succeeds == (@seat(number) is some(at) and share <= @offers[at].slip.open_share())
+  claim if succeeds and @seat(number) is some(at) { result.cover == @cover_for(@offers[at], share) }
 
   offered = @offers[@seat_of(number)]
   open = offered.slip.open_share()
@@ -201,7 +217,15 @@ pub fn Game.prospect(self, number: Int, share: Share) -> Prospect {
 
   at_risk = risk.part_of(offered.ship.passage.value, share)
   premium = if offered.talks is :agreed(rate) { money.price(at_risk, rate) } else { 0 }
-  Prospect { ship: offered.ship, at_risk, purse: @ledger.purse() + premium }
+  cover = @cover_for(offered, share)
+  purse = @ledger.purse() + premium - (cover?.price else 0)
+  Prospect { ship: offered.ship, at_risk, cover, purse }
+}
+
+spec fn postings_for(signed: Risk, day: Day) -> [Posting] {
+  premium = Posting { day, item: :premium, amount: signed.premium }
+  cover = signed.cover else return [premium]
+  [premium, Posting { day, item: :treaty_premium, amount: cover.price }]
 }
 
 pub fn Game.sign(edit self, number: Int, share: Share) -> Risk {
@@ -209,28 +233,47 @@ pub fn Game.sign(edit self, number: Int, share: Share) -> Risk {
   claim if fails { identical(self, before) }
   claim succeeds
     == (before.seat(number) is some(at)
-      and before.offers[at].talks is :agreed(_)
-      and share <= before.offers[at].slip.open_share())
+      and before.offers[at].talks is :agreed(rate)
+      and share <= before.offers[at].slip.open_share()
+      and (if before.cover_for(before.offers[at], share) is some(cover) {
+        cover.price
+          <= before.ledger.purse()
+            + before.offers[at].ship.passage.value * share / 100 * rate.units / 1000
+      } else {
+        true
+      }))
 
   // She goes from the table into the book, on the agreed terms and the game's own sea.
   claim if succeeds
       and before.seat(number) is some(at)
       and before.offers[at].talks is :agreed(rate) {
     result.is_as_agreed(before.offers[at], rate, share, @sea)
-      and @has_posted(before, :premium, result.premium)
+      and result.cover == before.cover_for(before.offers[at], share)
+      and @ledger.postings == before.ledger.postings + postings_for(result, @today)
       and @offers == before.offers.without(at)
       and @risks == before.risks + [result]
   }
 
+  // She's under the keep that's in force, if she was inspected, and otherwise under none.
+  claim if succeeds {
+    result.cover?.keep == (if result.inspected_hull is not none { @keep } else { none })
+  }
+
+  // Paying the Widow never ruins the player.
+  claim if succeeds and before.ledger.purse() >= 0 { @ledger.purse() >= 0 }
   claim identical(self, Game { ..before, offers: @offers, risks: @risks, ledger: @ledger })
 
   seat = @seat_of(number)
   :agreed(rate) = @offers[seat].talks else fail Refusal.no_price_agreed
-  signed = risk.underwrite(@offers[seat], rate, share, @sea)
+  signed = risk.underwrite(@offers[seat], rate, share, @sea, @cover_for(@offers[seat], share))
     else fail Refusal.share_too_large(@offers[seat].slip.open_share())
+  if signed.cover is some(cover) and cover.price > @ledger.purse() + signed.premium {
+    fail Refusal.cannot_afford_cover(cover.price)
+  }
 
   _ = @offers.remove(seat)
   @ledger.post(@today, :premium, signed.premium)
+  if signed.cover is some(cover) { @ledger.post(@today, :treaty_premium, cover.price) }
   @risks.push(signed)
   signed
 }

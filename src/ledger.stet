@@ -2,11 +2,11 @@
 import ./calendar { Day }
 import ./money { Pence }
 
-pub type Item = premium | claim_paid | inspection | passing
+pub type Item = premium | claim_paid | inspection | passing | treaty_premium | recovery
 pub data Posting { day: Day, item: Item, amount: Pence }
 
 fn Posting.gain(self) -> Int {
-  if @item == :premium { @amount } else { -@amount }
+  if @item is :premium | :recovery { @amount } else { -@amount }
 }
 
 pub type Ledger { pub readonly capital: Pence, pub readonly postings: List<Posting> }
@@ -17,7 +17,7 @@ pub fn Ledger.new(capital: Pence) -> Ledger { Ledger { capital, postings: [] } }
 pub fn Ledger.purse(self) -> Int { @capital + @postings.sum(posting => posting.gain()) }
 
 pub fn Ledger.post(edit self, day: Day, item: Item, amount: Pence) {
-  claim @purse() == (old self).purse() + if item == :premium { amount } else { -amount }
+  claim @purse() == (old self).purse() + if item is :premium | :recovery { amount } else { -amount }
   claim @postings == old @postings + [Posting { day, item, amount }] and @capital == old @capital
 
   @postings.push(Posting { day, item, amount })
@@ -29,12 +29,20 @@ spec fn total_of(postings: [Posting], item: Item) -> Int {
 
 pub spec fn Ledger.total(self, item: Item) -> Int { total_of(@postings, item) }
 
+pub fn Ledger.has_treaty_money(self) -> Bool {
+  claim result == (@total(:treaty_premium) > 0 or @total(:recovery) > 0)
+
+  @total_since(0, :treaty_premium) > 0 or @total_since(0, :recovery) > 0
+}
+
 pub data Statement {
   brought_forward: Int,
   premiums: Pence,
   claims: Pence,
   inspections: Pence,
   passings: Pence,
+  treaty_premiums: Pence,
+  recoveries: Pence,
 }
 
 fn Ledger.total_since(self, first: Day, item: Item) -> Pence {
@@ -53,6 +61,8 @@ pub fn Ledger.statement(self, first: Day) -> Statement {
       - result.claims
       - result.inspections
       - result.passings
+      - result.treaty_premiums
+      + result.recoveries
     == @purse()
 
   // Each posting from that day on is under its own heading.
@@ -61,6 +71,8 @@ pub fn Ledger.statement(self, first: Day) -> Statement {
   claim result.claims == total_of(recent, :claim_paid)
   claim result.inspections == total_of(recent, :inspection)
   claim result.passings == total_of(recent, :passing)
+  claim result.treaty_premiums == total_of(recent, :treaty_premium)
+  claim result.recoveries == total_of(recent, :recovery)
 
   earlier = @postings.sum(posting => if posting.day < first { posting.gain() } else { 0 })
   Statement {
@@ -69,6 +81,8 @@ pub fn Ledger.statement(self, first: Day) -> Statement {
     claims: @total_since(first, :claim_paid),
     inspections: @total_since(first, :inspection),
     passings: @total_since(first, :passing),
+    treaty_premiums: @total_since(first, :treaty_premium),
+    recoveries: @total_since(first, :recovery),
   }
 }
 
@@ -79,6 +93,15 @@ test "a statement has each posting from its first day on, under its own heading"
   ledger.post(31, :claim_paid, 2)
   ledger.post(40, :inspection, 3)
   ledger.post(41, :passing, 4)
-  expect ledger.statement(31)
-    == Statement { brought_forward: 1100, premiums: 1, claims: 2, inspections: 3, passings: 4 }
+  ledger.post(41, :treaty_premium, 5)
+  ledger.post(42, :recovery, 6)
+  expect ledger.statement(31) == Statement {
+    brought_forward: 1100,
+    premiums: 1,
+    claims: 2,
+    inspections: 3,
+    passings: 4,
+    treaty_premiums: 5,
+    recoveries: 6,
+  }
 }

@@ -5,6 +5,7 @@ import ./money { Pence, Rate }
 import ./offer { Offer, Ship }
 import ./policy { Line, Payment, Policy, Share }
 import ./sea { Sea }
+import ./treaty { Cover }
 import ./voyage { Hull, Voyage }
 
 // What's known once she's home or lost.
@@ -18,6 +19,7 @@ pub type Risk {
   pub readonly signed_share: Share,
   pub readonly premium: Pence,
   pub readonly inspected_hull: Hull?,
+  pub readonly cover: Cover?,
   pub readonly passed_for: Pence?,
   pub readonly outcome: Outcome?,
   hull: Hull,
@@ -63,9 +65,11 @@ pub spec fn Risk.is_as_agreed(self, offer: Offer, rate: Rate, share: Share, sea:
 }
 
 // Signs for a share and sends her to sea. Returns none if the slip hasn't that much room.
-pub fn underwrite(offer: Offer, rate: Rate, share: Share, sea: Sea) -> Risk? {
+pub fn underwrite(offer: Offer, rate: Rate, share: Share, sea: Sea, cover: Cover?) -> Risk? {
   claim (result is none) == (share > offer.slip.open_share())
-  claim if result is some(signed) { signed.is_as_agreed(offer, rate, share, sea) }
+  claim if result is some(signed) {
+    signed.is_as_agreed(offer, rate, share, sea) and signed.cover == cover
+  }
 
   var slip = copy offer.slip
   if not slip.sign(Line { insurer: :player, share }) { return none }
@@ -77,6 +81,7 @@ pub fn underwrite(offer: Offer, rate: Rate, share: Share, sea: Sea) -> Risk? {
     signed_share: share,
     premium: money.price(part_of(offer.ship.passage.value, share), rate),
     inspected_hull: offer.inspected_hull(),
+    cover,
     passed_for: none,
     outcome: none,
     hull,

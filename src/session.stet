@@ -30,8 +30,12 @@ fn Session.obey(edit self, order: Command) -> Text {
       (offer, reply) = @game.quote(number, rate)
       table_talk.reply(offer, rate, reply)
     }
-    :sign(number, share) => table_talk.signature(@game.sign(number, share))
+    :sign(number, share) => table_talk.signature(@game.sign(number, share), @game.keep)
     :pass(number) => table_talk.passing(@game.pass_on(number))
+    :set_keep(keep) => {
+      @game.set_keep(keep)
+      table_talk.keep_in_force(keep)
+    }
     :next => @wait()
     :offers => table_talk.offers(@game)
     :book => news.book(@game)
@@ -57,6 +61,7 @@ fn Session.worst_if_signed(self, number: Int, share: Share) -> Text {
   stake = Stake { number, passage: prospect.ship.passage, sum: prospect.at_risk }
   paragraph("If you signed for {share}% of the {prospect.ship.name}:")
     + gatherings.page(gatherings.stakes(@game.risks) + [stake], prospect.purse, @game.today)
+    + table_talk.cover_terms(prospect.cover, @game.keep)
 }
 
 fn Session.accounts(self) -> Text { accounts.of_month(@game.risks, @game.ledger, @game.today) }

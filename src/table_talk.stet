@@ -7,6 +7,7 @@ import ./offer { Offer, Reply }
 import ./policy { Cause }
 import ./prose { labeled, paragraph }
 import ./risk { Risk }
+import ./treaty { Cover, Keep }
 import ./voyage { Hull }
 
 pub fn welcome(seed: u64) -> Text {
@@ -126,12 +127,33 @@ pub fn reply(offer: Offer, rate: Rate, answer: Reply) -> Text {
   paragraph("Captain {offer.ship.captain} {manner} {sequel}")
 }
 
-pub fn signature(risk: Risk) -> Text {
+pub fn keep_in_force(keep: Keep?) -> Text {
+  pounds =
+    keep else return paragraph("No keep is in force, so the ships that you sign aren't covered.")
+  paragraph(
+    "A keep of {treaty.keep_text(pounds)} is in force. The Widow Harcourt will cover the ships that "
+      + "you inspect and then sign, and charge you for each."
+  )
+}
+
+// Gives the Widow's price for a ship, or her reason for refusing. It's empty if no keep is in
+// force.
+pub fn cover_terms(cover: Cover?, keep: Keep?) -> Text {
+  if keep is none { return "" }
+  terms = cover
+    else return paragraph("The Widow Harcourt won't cover her, since you haven't inspected her.")
+  paragraph(
+    "The Widow Harcourt's price for her is {money.text(terms.price)}, at a keep of "
+      + "{treaty.keep_text(terms.keep)}."
+  )
+}
+
+pub fn signature(risk: Risk, keep: Keep?) -> Text {
   paragraph(
     "You sign for {risk.signed_share}% of the {risk.ship.name}, and pocket "
       + "{money.text(risk.premium)}. If she's lost to a named cause, you owe "
       + "{money.text(risk.exposure())}. She sails tomorrow."
-  )
+  ) + cover_terms(risk.cover, keep)
 }
 
 pub fn passing(risk: Risk) -> Text {
@@ -142,10 +164,10 @@ pub fn passing(risk: Risk) -> Text {
   )
 }
 
-pub proof fn a_receipt_gives_no_secret_away(one: Risk, other: Risk) {
+pub proof fn a_receipt_gives_no_secret_away(one: Risk, other: Risk, keep: Keep?) {
   require one.looks_like(other)
 
-  claim signature(one) == signature(other)
+  claim signature(one, keep) == signature(other, keep)
   claim if one.passed_for is not none { passing(one) == passing(other) }
 }
 
@@ -156,6 +178,8 @@ pub fn refusal(reason: Refusal) -> Text {
     :already_inspected => "You've been over her already. \"offers\" shows what you found."
     :no_time_to_inspect => "You have no time for another inspection this week."
     :cannot_afford(cost) => "That costs {money.text(cost)}, which is more than you have."
+    :cannot_afford_cover(price) => "The Widow Harcourt asks {money.text(price)} for her, which is "
+      + "more than your purse and the premium together. You haven't signed."
     :price_is_agreed(rate) => "You agreed on {money.percent(rate)}, and your word stands."
     :no_price_agreed => "Agree on a price first, with \"quote\"."
     :share_too_large(open) => "Only {open}% of her is still open."
@@ -173,5 +197,7 @@ pub fn mistake(reason: Mistake) -> Text {
     :bad_number => "Call a ship by her number, as in \"inspect 2\"."
     :bad_rate => "A rate is a percentage from 0.1 to 100, such as 12 or 7.5."
     :bad_share => "A share is a whole percentage from 1 to 100, such as 25."
+    :bad_keep => "A keep is in whole pounds from 250 to 10000, as in \"treaty 500\". "
+      + "\"treaty off\" stops covering new ships."
   })
 }

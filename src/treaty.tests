@@ -1,0 +1,118 @@
+import ./game
+import ./money { pounds }
+import ./session { Session, resume }
+import ./staged { flat }
+
+// Types these commands, which have commas between them, and returns all of the answers.
+fn Session.enter(edit self, commands: Str) -> Text {
+  var page = ""
+  for line in commands.split(',') { page += @answer(line) }
+  flat(page)
+}
+
+fn Session.take_share(edit self, number: Int, share: Int) -> Text {
+  @enter("quote {number} 3, sign {number} {share}")
+}
+
+fn Session.paid_for(self, number: Int) -> Int {
+  @game.risks[@game.page_of(number)].cover?.price else panic("she's covered")
+}
+
+test "a keep covers the inspected ships that are signed while it's in force" {
+  var playing = Session(28)
+  _ = playing.enter("inspect 1, inspect 2, treaty 500, treaty off")
+  expect playing.game.ledger.purse() == pounds(1990)
+  expect not playing.enter("worst 1 15").contains("Widow")
+  expect not playing.take_share(1, 15).contains("Widow")
+
+  expect playing.enter("treaty 10000").contains("keep of £10,000")
+  _ = playing.enter("treaty 250")
+  _ = playing.take_share(2, 15)
+  reason = "The Widow Harcourt won't cover her, since you haven't inspected her."
+  expect playing.enter("worst 3 15").contains(reason)
+  expect playing.take_share(3, 15).contains(reason)
+
+  _ = playing.enter("treaty 300")
+  expect playing.game.risks.map(held => held.cover?.keep else 0) == [0, 250, 0]
+}
+
+test "a wrong keep is refused, and the old one stays in force" {
+  var playing = Session(7)
+  _ = playing.enter("treaty 300")
+  expect playing.enter("treaty {each("249", "10001", "500.5", "-500", "on")}")
+    .starts_with("A keep is")
+  expect playing.game.keep == 300
+}
+
+test "worst and the receipt give the price that's paid, whatever rate was agreed" {
+  var playing = Session(28)
+  _ = playing.enter("treaty 500, inspect 1, inspect 2, quote 1 3, sign 1 15")
+  foreseen = playing.enter("worst 2 15")
+  purse = playing.game.ledger.purse()
+  rate = each(1, 3)
+  receipt = playing.enter("quote 2 {rate}, sign 2 15")
+
+  price = playing.paid_for(2)
+  words = "The Widow Harcourt's price for her is {money.text(price)}, at a keep of £500."
+  expect price > 0 and foreseen.contains(words) and receipt.contains(words)
+  expect playing.game.ledger.purse() == purse + pounds(6 * rate) - price
+}
+
+fn price_after(commands: Str) -> Int {
+  var playing = Session(28)
+  _ = playing.enter("inspect 1, inspect 2, quote 1 3, {commands}, treaty 500, quote 2 3, sign 2 15")
+  playing.paid_for(2)
+}
+
+test "only the ships of the same treaty make her dearer" {
+  alone = price_after("treaty off")
+  expect price_after("treaty 500, sign 1 15, treaty off") > alone
+  expect price_after(each("sign 1 15", "treaty 501, sign 1 15")) == alone
+}
+
+test "a ship that's settled or passed on no longer crowds her treaty" {
+  var playing = Session(28)
+  _ = playing.enter("treaty 250, inspect 2, quote 2 3, sign 2 15, next, next, next, next, next")
+  expect ventures(playing.game.risks, 250).size == 1
+  _ = playing.enter(each("pass 2", "next, next"))
+  expect ventures(playing.game.risks, 250).is_empty()
+}
+
+test "signing is refused just when the purse and the premium can't meet her price" {
+  var rich = Session(28)
+  _ = rich.enter("treaty 250, inspect 2, quote 2 0.1")
+  ready = copy rich.game
+  _ = rich.enter("sign 2 60")
+  shortfall = rich.paid_for(2) - rich.game.risks[0].premium
+
+  before = game.with_purse(ready, shortfall - 1)
+  var poor = resume(before)
+  expect poor.enter("sign 2 60")
+    .starts_with("The Widow Harcourt asks {money.text(rich.paid_for(2))}")
+  expect poor.game.ledger == before.ledger and poor.game.offers == before.offers
+  expect poor.game.risks.is_empty()
+
+  var just = resume(game.with_purse(ready, shortfall))
+  expect just.enter("sign 2 60").starts_with("You sign")
+  expect just.game.ledger.purse() == 0 and not just.is_over()
+}
+
+test "the marks in worst allow for her price" {
+  var playing = Session(28)
+  _ = playing.enter("treaty 250, inspect 2, quote 2 3")
+  foreseen = playing.enter("worst 2 60")
+  _ = playing.enter("sign 2 60")
+  expect foreseen.contains("!!") and foreseen.contains(playing.enter("worst"))
+}
+
+test "the accounts have her rows once she has been paid, and in every later month" {
+  var playing = Session(28)
+  _ = playing.enter("treaty 500, inspect 1, inspect 2, quote 1 3, sign 1 1")
+  expect playing.paid_for(1) == 0 and not playing.enter("accounts").contains("Treaty")
+
+  _ = playing.take_share(2, 15)
+  paid = flat(money.column(-playing.paid_for(2)))
+  expect playing.enter("accounts").contains("Treaty premiums {paid} Treaty recoveries £0 0s 0d")
+  _ = playing.enter("next, next, next, next, next")
+  expect playing.enter("accounts").contains("Treaty premiums £0 0s 0d Treaty recoveries £0 0s 0d")
+}
