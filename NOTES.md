@@ -1,6 +1,9 @@
 # Notes
 
 ## Open questions
+- The treaty ticket's case 7 (game 1157, no treaty) has a debt of £382 10s. The game has always given
+  £381 10s: £2,000, less £5 to inspect, plus £73 10s of premium, less the claim of £2,450. Any other
+  figure would break rule 7, so it's taken as a slip in the ticket. Is it?
 - `worst N SHARE` is "as if I'd signed", but needs no agreed price, so which purse do its marks go
   by? Here it's the purse that signing would leave: less the Widow's price, and with the premium only
   if a rate has been agreed.

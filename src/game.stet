@@ -9,7 +9,7 @@ import ./offer { Offer, Reply, Ship }
 import ./policy { Share }
 import ./risk { Risk }
 import ./sea { Sea }
-import ./treaty { Cover, Keep }
+import ./treaty { Cover, Keep, Repayment }
 
 pub const capital = money.pounds(2000)
 pub const inspection_fee = money.pounds(5)
@@ -44,6 +44,7 @@ pub type Game {
   pub readonly risks: List<Risk> = [],
   pub readonly ledger: Ledger,
   pub readonly keep: Keep? = none,
+  pub readonly repayments: List<Repayment> = [],
   has_retired: Bool = false,
   rng: random.Rng,
   ship_names: List<Text>,
@@ -62,6 +63,7 @@ pub type Game {
   claim @ledger.total(:passing) == @risks.sum(held => held.passed_for else 0)
   claim @ledger.total(:claim_paid) == @risks.sum(held => held.claim_paid())
   claim @ledger.total(:treaty_premium) == @risks.sum(held => held.cover?.price else 0)
+  claim @ledger.total(:recovery) == @repayments.sum(repayment => repayment.amount)
 
   // Nothing changes the weather or rewrites the ledger, and each posting is dated as it's made.
   claim every method {
@@ -347,14 +349,23 @@ spec fn claims_due(risks: [Risk], day: Day) -> [Posting] {
   })
 }
 
-// Moves on a day, and pays the claims for any ships that there's news of.
+spec fn recoveries(repayments: [Repayment]) -> [Posting] {
+  repayments.map(each => Posting { day: each.day, item: :recovery, amount: each.amount })
+}
+
+// Moves on a day, pays the claims for any ships that there's news of, and collects from the Widow.
 pub fn Game.pass_day(edit self) {
   claim @today == old @today + 1
   claim @risks.size == (old @risks).size
   claim every at, held in @risks { held.is_later((old @risks)[at]) }
 
-  // There's one posting for each ship whose news came today, and no other.
-  claim @ledger.postings == old @ledger.postings + claims_due(@risks, @today)
+  // There's one posting for each ship whose news came today, then one for each new repayment, and
+  // no other.
+  claim (old @repayments).is_prefix_of(@repayments)
+  claim @ledger.postings
+    == old @ledger.postings
+      + claims_due(@risks, @today)
+      + recoveries(@repayments[(old @repayments).size..])
 
   @today += 1
   @offers.clear()
@@ -364,6 +375,10 @@ pub fn Game.pass_day(edit self) {
 
     if held.settle(@today) is some(amount) { @ledger.post(@today, :claim_paid, amount) }
   }
+
+  due = treaty.repayments_due(@risks, @repayments, @today)
+  for repayment in due { @ledger.post(@today, :recovery, repayment.amount) }
+  @repayments += due
 
   if @is_sitting() and @is_open_for_business() { @seat_captains() }
 }

@@ -7,6 +7,7 @@ import ./prose { labeled, paragraph }
 import ./risk { Outcome, Risk }
 import ./storms
 import ./table_talk { causes_text }
+import ./treaty { Repayment }
 import ./voyage { Entry }
 
 fn weather_text(entry: Entry) -> Text {
@@ -99,6 +100,21 @@ pub fn of_day(risks: [Risk], today: Day) -> Text {
           + "you {money.text(toll.cost)} so far.",
       )
     }
+  }
+
+  page
+}
+
+// Returns what the Widow repaid today, which is empty on most days.
+pub fn of_repayments(repayments: [Repayment], today: Day) -> Text {
+  var page = ""
+  for repayment in repayments {
+    if repayment.day != today { continue }
+    page += labeled(
+      calendar.text(today),
+      "The Widow Harcourt repays you {money.text(repayment.amount)} for {repayment.storm.title()}, "
+        + "above your keep of {treaty.keep_text(repayment.keep)}.",
+    )
   }
 
   page

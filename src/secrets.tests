@@ -53,7 +53,7 @@ fn observe(state: Game) -> List<Text> {
     + state.risks.filter(held => not held.is_at_sea()).last_items(1).map(held => held.ship.number)
     + [99]
 
-  var seen: List<Text> = [resume(state).sitting(), verdict.text(:ruined, -1, state.risks)]
+  var seen: List<Text> = [resume(state).sitting(), verdict.text(:ruined, state.ledger, state.risks)]
   for number in numbers {
     lines: List<Text> = ["log {number}", "sign {number} 100", "sign {number} 1", "pass {number}"]
     seen += answers(state, ["worst {number} 30", "worst {number} 100"] + lines + ["log {number}"])

@@ -74,6 +74,7 @@ fn Session.wait(edit self) -> Text {
     if calendar.is_last_of_month(@game.today) { page += @accounts() }
     @game.pass_day()
     page += news.of_day(@game.risks, @game.today)
+    page += news.of_repayments(@game.repayments, @game.today)
     if @game.is_sitting() and @game.ending() is none { return page + @sitting() }
   }
 }
@@ -83,7 +84,7 @@ fn Session.close_books(self, ending: Ending) -> Text {
   first = calendar.first_of_month(@game.today)
   was_busy = @game.ledger.postings.any(posting => posting.day >= first)
   last_accounts = if was_busy { @accounts() } else { "" }
-  last_accounts + verdict.text(ending, @game.ledger.purse(), @game.risks)
+  last_accounts + verdict.text(ending, @game.ledger, @game.risks)
 }
 
 pub fn Session.sitting(self) -> Text {

@@ -47,11 +47,22 @@ fn cost_of(storm: Storm, risk: Risk, outcome: Outcome) -> Pence? {
   outcome.player_pays() * damage / outcome.payments.sum(payment => payment.amount)
 }
 
+// Returns what the news has blamed on this storm, which is nothing until there's news of her.
+pub fn known_cost(storm: Storm, risk: Risk) -> Pence {
+  outcome = risk.outcome else return 0
+  cost_of(storm, risk, outcome) else 0
+}
+
+// Returns the storms in her log, in the order that she met them.
+pub fn met_by(outcome: Outcome) -> Set<Storm> {
+  Set.of(outcome.voyage.log.filter_map(entry => entry.weather.storm))
+}
+
 pub fn tolls(risks: [Risk]) -> Map<Storm, Toll> {
   var found = Map<Storm, Toll>()
   for risk in risks {
     outcome = risk.outcome else continue
-    for storm in Set.of(outcome.voyage.log.filter_map(entry => entry.weather.storm)) {
+    for storm in met_by(outcome) {
       edit toll = found.get_or_insert(storm, Toll {})
       toll.met += 1
       cost = cost_of(storm, risk, outcome) else continue

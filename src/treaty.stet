@@ -1,8 +1,11 @@
 // The player's treaties with the Widow Harcourt. A treaty is all the ships that have the same keep.
+import ./calendar { Day }
 import ./money { Pence }
 import ./offer { Offer }
 import ./policy { Share }
 import ./risk { Risk }
+import ./sea { Storm }
+import ./storms
 import ./widow { Venture }
 
 // What the player will bear from any one storm, in pounds.
@@ -36,4 +39,32 @@ pub fn cover_for(offer: Offer, share: Share, keep: Keep, risks: [Risk]) -> Cover
   }
 
   Cover { keep, price: widow.price(ship, ventures(risks, keep), money.pounds(keep)) }
+}
+
+pub data Repayment { day: Day, keep: Keep, storm: Storm, amount: Pence }
+
+// Returns what this storm is known to have cost the player, on the ships of this treaty.
+pub fn known_cost(risks: [Risk], keep: Keep, storm: Storm) -> Pence {
+  risks.sum(held => if held.cover?.keep == keep { storms.known_cost(storm, held) } else { 0 })
+}
+
+pub fn repaid(repayments: [Repayment], keep: Keep, storm: Storm) -> Pence {
+  repayments.sum(each => if each.keep == keep and each.storm == storm { each.amount } else { 0 })
+}
+
+// Returns what the Widow owes after today's news, with one repayment for each storm and treaty.
+pub fn repayments_due(risks: [Risk], earlier: [Repayment], today: Day) -> List<Repayment> {
+  var due = List<Repayment>()
+  for held in risks {
+    keep = held.cover?.keep else continue
+    outcome = held.outcome else continue
+    if outcome.voyage.news_day != today { continue }
+    for storm in storms.met_by(outcome) {
+      excess = known_cost(risks, keep, storm) - money.pounds(keep)
+      amount = excess - repaid(earlier, keep, storm) - repaid(due, keep, storm)
+      if amount > 0 { due.push(Repayment { day: today, keep, storm, amount }) }
+    }
+  }
+
+  due
 }

@@ -116,3 +116,69 @@ test "the accounts have her rows once she has been paid, and in every later mont
   _ = playing.enter("next, next, next, next, next")
   expect playing.enter("accounts").contains("Treaty premiums £0 0s 0d Treaty recoveries £0 0s 0d")
 }
+
+fn repays(date: Str, sum: Str, saint: Str, keep: Str = "£500") -> Text {
+  "{date} The Widow Harcourt repays you {sum} for St {saint}'s tempest, above your keep of {keep}."
+}
+
+test "she repays what a storm costs above the keep, but not for pirates or an uncovered ship" {
+  var playing = Session(28)
+  _ = playing.enter("treaty 500, inspect 1, inspect 2")
+  for number in 1..=3 { _ = playing.take_share(number, 15) }
+  page = playing.enter("retire")
+  expect page.contains("you pay £600. {repays("13 Aug", "£100", "Swithin")}")
+  expect page.contains("you pay £495.") and page.contains(repays("23 Aug", "£114 9s 6d", "Swithin"))
+  expect page.contains("you pay £480.") and page.count("repays") == 2
+  expect page.contains("Claims -£1,575 0s 0d") and page.contains("Treaty recoveries £214 9s 6d")
+
+  paid = money.text(playing.paid_for(1) + playing.paid_for(2))
+  expect page.contains("Harcourt {paid} in treaty premiums, and she repaid you £214 9s 6d in")
+}
+
+test "each treaty is counted alone, and she pays after I retire" {
+  (keep, second) = each(("250", "£230"), ("500", "£480"))
+  var playing = Session(28)
+  _ = playing.enter("inspect 2, inspect 3, treaty 500, quote 2 3, sign 2 15, treaty {keep}")
+  page = playing.enter("quote 3 3, sign 3 15, treaty off, retire")
+  expect page.contains(repays("13 Aug", "£100", "Swithin")) and page.count("repays") == 2
+  expect page.contains(repays("24 Aug", second, "Swithin", "£{keep}"))
+}
+
+test "a ship that's passed on adds no cost, and brings no refund" {
+  var playing = Session(28)
+  _ = playing.enter("inspect 2, inspect 3, treaty 250, quote 2 3, sign 2 15, quote 3 3, sign 3 15")
+  _ = playing.enter("next, next, next, next, next")
+  purse = playing.game.ledger.purse()
+  expect playing.enter("pass 2").contains("your £498 twice")
+  expect playing.game.ledger.purse() == purse - pounds(498)
+
+  page = playing.enter("retire")
+  expect page.contains(repays("24 Aug", "£230", "Swithin", "£250")) and page.count("repays") == 1
+}
+
+test "two storms that strike one ship each have their own keep" {
+  var playing = Session(752)
+  _ = playing.enter("treaty 250, inspect 1, inspect 2, quote 1 3, sign 1 30, quote 2 3, sign 2 30")
+  page = playing.enter("retire")
+  expect page.contains(
+    "you pay £884 15s 2d. {repays("14 Aug", "£58 8s 7d", "Stephen", "£250")} "
+      + repays("14 Aug", "£326 6s 6d", "Swithin", "£250")
+  )
+
+  expect page.contains("you pay £385 4s 7d.") and page.count("repays") == 3
+  expect page.contains("20 Aug The Widow Harcourt repays you £385 4s 7d for")
+}
+
+test "she pays before ruin is judged, but only for a ship that was signed under the treaty" {
+  weeks = "next, next, next, next, next, next, next"
+  var covered = Session(1157)
+  page = covered.enter("treaty 500, inspect 1, quote 1 3, sign 1 35, {weeks}")
+  expect page.contains("you pay £2,450. 13 Aug The Widow Harcourt repays you £1,950 for")
+  expect not covered.is_over()
+
+  // The debt is the claim and the £5 inspection, less the £2,000 and the premium of £73 10s.
+  var bare = Session(1157)
+  ruin = bare.enter("inspect 1, quote 1 3, sign 1 35, {each("book", "treaty 500")}, {weeks}")
+  expect ruin.contains("You owe £381 10s more than you have") and not ruin.contains("repa")
+  expect bare.game.ending() == :ruined and calendar.text(bare.game.today) == "13 Aug"
+}

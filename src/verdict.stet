@@ -1,5 +1,6 @@
 // The end of the game, when the player learns what they had really been insuring.
 import ./game { Ending }
+import ./ledger { Ledger }
 import ./money { pounds }
 import ./policy
 import ./prose { paragraph }
@@ -66,10 +67,20 @@ fn standing(purse: Int) -> Str {
   "You ask whether Tench's has need of a waiter."
 }
 
-pub fn text(ending: Ending, purse: Int, risks: [Risk]) -> Text {
+fn treaties(ledger: Ledger) -> Text {
+  whole_game = ledger.statement(0)
+  paragraph(
+    "You paid the Widow Harcourt {money.text(whole_game.treaty_premiums)} in treaty premiums, and "
+      + "she repaid you {money.text(whole_game.recoveries)} in treaty recoveries."
+  )
+}
+
+pub fn text(ending: Ending, ledger: Ledger, risks: [Risk]) -> Text {
+  purse = ledger.purse()
   at_sea = risks.count(risk => risk.is_at_sea())
   var page = prose.heading(if ending == :ruined { "RUINED" } else { "THE BOOKS ARE CLOSED" }, "=")
   if at_sea < risks.size { page += by_hull(risks) + "\n" + worst_storm(risks) + "\n" }
+  if ledger.has_treaty_money() { page += treaties(ledger) + "\n" }
 
   page + paragraph(match ending {
     :ruined => "You owe {money.text(-purse)} more than you have, with "
