@@ -8,6 +8,7 @@ pub type Command =
   | quote(Int, Rate)
   | sign(Int, Share)
   | pass(Int)
+  | treaties
   | set_keep(Keep?)
   | next
   | offers
@@ -24,22 +25,22 @@ pub type Command =
 pub type Mistake = unknown_word | usage(Verb) | bad_number | bad_rate | bad_share | bad_keep
 
 // What a form has in brackets can be left out.
-pub table Verb | form: Str         | purpose: Str {
-  inspect      | "inspect N"       | "go over the hull of ship N"
-  quote        | "quote N RATE"    | "name your price, as a percentage of what you'd insure"
-  sign         | "sign N SHARE"    | "take that percentage of her risk, at the agreed price"
-  pass         | "pass N"          | "pay old Quill to take an overdue ship off your hands"
-  treaty       | "treaty KEEP|off" | "insure the ships that you sign against storms, or stop"
-  next         | "next"            | "let a week go by"
-  offers       | "offers"          | "see who's at your table"
-  book         | "book"            | "list your ships at sea"
-  chart        | "chart"           | "see the storms, the lanes, and where your money is"
-  worst        | "worst [N SHARE]" | "see where your ships will crowd, or would if you signed"
-  log          | "log N"           | "read a ship's policy, and her log once there's news"
-  accounts     | "accounts"        | "see this month's accounts so far"
-  help         | "help"            | "see this list"
-  retire       | "retire"          | "take no more risks, and wait for your ships"
-  quit         | "quit"            | "leave at once"
+pub table Verb | form: Str           | purpose: Str {
+  inspect      | "inspect N"         | "go over the hull of ship N"
+  quote        | "quote N RATE"      | "name your price, as a percentage of what you'd insure"
+  sign         | "sign N SHARE"      | "take that percentage of her risk, at the agreed price"
+  pass         | "pass N"            | "pay old Quill to take an overdue ship off your hands"
+  treaty       | "treaty [KEEP|off]" | "insure new ships against storms, or see your treaties"
+  next         | "next"              | "let a week go by"
+  offers       | "offers"            | "see who's at your table"
+  book         | "book"              | "list your ships at sea"
+  chart        | "chart"             | "see the storms, the lanes, and where your money is"
+  worst        | "worst [N SHARE]"   | "see where your ships will crowd, or would if you signed"
+  log          | "log N"             | "read a ship's policy, and her log once there's news"
+  accounts     | "accounts"          | "see this month's accounts so far"
+  help         | "help"              | "see this list"
+  retire       | "retire"            | "take no more risks, and wait for your ships"
+  quit         | "quit"              | "leave at once"
 }
 
 // Any word can be shortened, and the first that matches is meant. Those that end the game can't.
@@ -80,6 +81,7 @@ pub fn parse(line: Str) -> Command? {
     :quote => :quote(parse_number(words[1]), parse_rate(words[2]))
     :sign => :sign(parse_number(words[1]), parse_share(words[2]))
     :pass => :pass(parse_number(words[1]))
+    :treaty if words.size == 1 => :treaties
     :treaty => :set_keep(parse_keep(words[1]))
     :next => :next
     :offers => :offers
@@ -102,6 +104,8 @@ expect parse(" ") is none
 expect parse("w") == :worst and parse("worst 3 20%") == :worst_if_signed(3, 20)
 expect parse(each("worst 3", "worst 3 4 5")) fails :usage(:worst)
 expect parse("t 250") == :set_keep(250) and parse("Treaty OFF") == :set_keep(none)
+expect parse("treaty") == :treaties
+expect parse("treaty 500 off") fails :usage(:treaty)
 expect parse("quit") == :quit
 expect parse(each("r", "qui", "dance")) fails :unknown_word
 expect parse(each("sign 3", "sign 3 4 5")) fails :usage(:sign)

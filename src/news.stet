@@ -5,9 +5,10 @@ import ./money
 import ./policy { Loss }
 import ./prose { labeled, paragraph }
 import ./risk { Outcome, Risk }
+import ./sea { Storm }
 import ./storms
 import ./table_talk { causes_text }
-import ./treaty { Repayment }
+import ./treaty { Cover, Keep, Repayment }
 import ./voyage { Entry }
 
 fn weather_text(entry: Entry) -> Text {
@@ -144,7 +145,16 @@ pub fn book(game: Game) -> Text {
     ])
   }
 
-  prose.columns(rows, "rlllrlr") + overdue(game)
+  if at_sea.any(risk => risk.cover is not none) {
+    rows[0].push("Keep")
+    for at, risk in at_sea {
+      rows[at + 1].push(
+        if risk.cover is some(cover) { treaty.keep_text(cover.keep) } else { "none" }
+      )
+    }
+  }
+
+  prose.columns(rows, "rlllrlrr") + overdue(game)
 }
 
 // Lists the overdue ships that could be passed on, with their prices.
@@ -167,6 +177,45 @@ pub fn overdue(game: Game) -> Text {
   "\n" + prose.columns(rows, "rllrrr")
 }
 
+fn treaty_page(game: Game, keep: Keep) -> Text {
+  ships = game.risks.filter(risk => risk.cover?.keep == keep)
+  names = ships.map(risk => {
+    "{risk.ship.name} (No. {risk.ship.number}{if risk.passed_for is none { "" } else { ", passed on" }})"
+  })
+
+  terms = paragraph(
+    "Your treaty at a keep of {treaty.keep_text(keep)} has the {prose.series(names)}. You've paid "
+      + "{money.text(ships.sum(risk => risk.cover?.price else 0))} for it."
+  )
+
+  var met = Set<Storm>()
+  for outcome in ships.filter_map(risk => risk.outcome) { met.add_all(storms.met_by(outcome)) }
+
+  var rows: List<List<Text>> = [["Storm", "Known cost", "Repaid"]]
+  for storm in met {
+    cost = treaty.known_cost(ships, keep, storm)
+    repaid = treaty.repaid(game.repayments, keep, storm)
+    if cost > 0 {
+      rows.push([storm.title(), money.text(cost), money.text(repaid)])
+    }
+  }
+
+  if rows.size == 1 {
+    return terms + paragraph("No storm is known to have cost it anything.")
+  }
+
+  terms + prose.columns(rows, "lrr")
+}
+
+pub fn treaties(game: Game) -> Text {
+  var page = table_talk.keep_in_force(game.keep)
+  for keep in Set.of(game.risks.filter_map(risk => risk.cover?.keep)) {
+    page += "\n" + treaty_page(game, keep)
+  }
+
+  page
+}
+
 // Days in a row that have the same waters and weather share a line.
 fn log_rows(log: [Entry]) -> List<List<Text>> {
   var rows = List<List<Text>>()
@@ -184,13 +233,19 @@ fn log_rows(log: [Entry]) -> List<List<Text>> {
   rows
 }
 
+fn cover_text(cover: Cover?) -> Text {
+  terms = cover else return ""
+  " You paid the Widow Harcourt {money.text(terms.price)} to cover her, at a keep of "
+    + "{treaty.keep_text(terms.keep)}."
+}
+
 // Returns a ship's policy, and her log and settlement once they're known.
 pub fn papers(risk: Risk, today: Day) -> Text {
   passage = risk.ship.passage
   terms = paragraph(
     "The {risk.ship.name}, to {passage.lane.title}, worth {money.text(passage.value)} and insured "
       + "against {causes_text(risk.policy.causes)}. You signed for {risk.signed_share}%, at a "
-      + "premium of {money.text(risk.premium)}."
+      + "premium of {money.text(risk.premium)}.{cover_text(risk.cover)}"
   )
 
   var lines = List<List<Text>>()

@@ -59,8 +59,13 @@ pub fn rule(mark: Str) -> Text { "{mark.repeat(width)}\n" }
 pub fn columns(rows: [List<Text>], alignments: Str) -> Text {
   sides: List<unicode.Align> =
     alignments.bytes.map(side => if side == 'r' { :right } else { :left })
+  laid_out = unicode.format_table(rows, sides)
+  lines = laid_out.lines()
+
+  // A table that would overflow the terminal gives up its margin.
+  margin = if lines.any(line => line.char_count() > width) { "" } else { "  " }
   var page = ""
-  for row in unicode.format_table(rows, sides).lines() { page.add("  {row}\n") }
+  for line in lines { page.add("{margin}{line}\n") }
   page
 }
 
@@ -81,3 +86,11 @@ expect series(["a"]) == "a" and series(["a", "b", "c"]) == "a, b and c"
 expect labeled("7", "word ".repeat(15)) == "     7  {"word ".repeat(13)}word\n        word\n"
 expect columns([["a", "£1"], ["bb", "£20"]], "lr") == "  a    £1\n  bb  £20\n"
 expect paragraph("{"x".repeat(70)} £40 2s 6d.") == "{"x".repeat(70)}\n£40 2s 6d.\n"
+
+test "the widest book there can be fits the terminal" {
+  row: List<Text> = [
+    "No.", "Charming Molly", "Newfoundland", "rotten", "19 Jul", "Grand Banks", "At risk",
+    "£10,000",
+  ]
+  expect columns([row], "rlllrlrr").trim_suffix("\n").char_count() == 80
+}

@@ -32,6 +32,7 @@ fn Session.obey(edit self, order: Command) -> Text {
     }
     :sign(number, share) => table_talk.signature(@game.sign(number, share), @game.keep)
     :pass(number) => table_talk.passing(@game.pass_on(number))
+    :treaties => news.treaties(@game)
     :set_keep(keep) => {
       @game.set_keep(keep)
       table_talk.keep_in_force(keep)

@@ -19,6 +19,8 @@ pub fn welcome(seed: u64) -> Text {
       + "sails the same sea, and autumn is coming. If your purse runs out, you're ruined.\n\n"
       + "Try \"inspect 1\", then \"quote 1 12\" to ask 12%, then \"sign 1 20\" to take a fifth of "
       + "her. \"next\" lets a week go by, and \"help\" has the rest.\n\n"
+      + "\"worst\" shows where one storm could catch several of your ships, and \"treaty 500\" has "
+      + "the Widow Harcourt bear what any storm costs you above £500, for a price.\n\n"
       + "This is game {seed}, which --seed {seed} will play again."
   )
 }
@@ -28,7 +30,10 @@ pub fn help() -> Text {
     "A word can be shortened, as in \"q 4 12.5\". An inspection costs "
       + "{money.text(game.inspection_fee)}, and you have time for {game.inspections_per_week} a "
       + "week. A captain hears two prices at most, and you needn't sign even if he agrees. To "
-      + "make a living, ask more than such a hull loses."
+      + "make a living, ask more than such a hull loses.\n\n"
+      + "Your keep is what you'll bear from any one storm, from £250 to £10,000. While it's in force, "
+      + "you pay the Widow Harcourt for each inspected ship that you sign, and she repays what a storm "
+      + "costs you above the keep, on all the ships at that keep. \"worst N SHARE\" gives her price."
   )
 }
 

@@ -16,3 +16,9 @@ test "the offers show how the talks stand, and leave out a captain who has gone"
   page = flat(offers(state))
   expect page.contains("He has agreed to 9.5%. No. 2") and page.ends_with("He has refused 100%.")
 }
+
+test "the opening and the help mention worst and treaty" {
+  page = each(welcome(7), help())
+  expect page.contains("worst") and page.contains("treaty")
+  expect page.lines().all(line => line.char_count() <= 80)
+}

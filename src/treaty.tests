@@ -182,3 +182,46 @@ test "she pays before ruin is judged, but only for a ship that was signed under 
   expect ruin.contains("You owe £381 10s more than you have") and not ruin.contains("repa")
   expect bare.game.ending() == :ruined and calendar.text(bare.game.today) == "13 Aug"
 }
+
+test "treaty shows the keep, and each treaty's ships, payments, storms and repayments" {
+  var playing = Session(28)
+  expect playing.enter("treaty")
+    == "No keep is in force, so the ships that you sign aren't covered."
+  _ = playing.enter("inspect 2, inspect 3, treaty 250, quote 2 3, sign 2 15, quote 1 3, sign 1 15")
+  _ = playing.enter("treaty 500, quote 3 3, sign 3 15, treaty 700")
+  first = "Your treaty at a keep of £250 has the Blessing (No. 2). You've paid "
+    + "{money.text(playing.paid_for(2))} for it."
+  second = "Your treaty at a keep of £500 has the Unicorn (No. 3). You've paid £0 for it."
+  nothing = "No storm is known to have cost it anything."
+  expect playing.enter("treaty").starts_with("A keep of £700 is in force.")
+  expect playing.enter("treaty").ends_with("{first} {nothing} {second} {nothing}")
+
+  for _ in 0..8 { _ = playing.enter("next") }
+  swithin = "Storm Known cost Repaid St Swithin's tempest"
+  expect playing.enter("treaty").ends_with("{first} {swithin} £600 £350 {second} {swithin} £480 £0")
+}
+
+test "treaty adds up a treaty's ships, and says which were passed on" {
+  var playing = Session(28)
+  _ = playing.enter("inspect 2, inspect 3, treaty 250, quote 2 3, sign 2 15, quote 3 3, sign 3 15")
+  _ = playing.enter("next, next, next, next, next, pass 2, next, next, next")
+  expect playing.enter("treaty").ends_with(
+    "the Blessing (No. 2, passed on) and Unicorn (No. 3). You've paid "
+      + "{money.text(playing.paid_for(2) + playing.paid_for(3))} for it. "
+      + "Storm Known cost Repaid St Swithin's tempest £480 £230"
+  )
+}
+
+test "book and log show a ship's keep" {
+  var playing = Session(28)
+  _ = playing.enter("treaty 500, inspect 2, quote 1 3, sign 1 15, quote 2 3, sign 2 15, treaty 900")
+  expect playing.answer("book").lines().map(flat) == [
+    "No. Ship Lane Hull Due Reckoned At risk Keep",
+    "1 Swallow Jamaica ? 11 Aug in port £495 none",
+    "2 Blessing Smyrna worn 3 Aug in port £600 £500",
+  ]
+
+  expect not playing.enter("log 1").contains("keep")
+  expect playing.enter("log 2")
+    .contains("Harcourt {money.text(playing.paid_for(2))} to cover her, at a keep of £500.")
+}
