@@ -9,7 +9,8 @@ import ./news
 import ./offer { Offer }
 import ./policy { Line }
 import ./prose
-import ./session { Session }
+import ./sea { Storm }
+import ./session { Session, resume }
 import ./staged { flat }
 import ./table_talk
 import ./voyage { Voyage }
@@ -17,7 +18,8 @@ import ./voyage { Voyage }
 // The first days of the months from July 1721 to June 1722.
 const month_starts: List<Day> = [0, 31, 62, 92, 123, 153, 184, 215, 243, 274, 304, 335]
 
-data Deal { offer: Offer, share: Int, voyage: Voyage, is_passed: Bool = false }
+// `keep` is in pounds, and is none for a ship that the Widow doesn't cover.
+data Deal { offer: Offer, share: Int, voyage: Voyage, keep: Int?, is_passed: Bool = false }
 
 fn Deal.covered_loss(self) -> Int {
   @voyage.log
@@ -31,6 +33,18 @@ fn Deal.bill(self) -> Int {
   if @is_passed { return 0 }
   earlier = @offer.slip.lines.sum(line => line.share)
   @covered_loss() * (earlier + @share) / 100 - @covered_loss() * earlier / 100
+}
+
+// A storm is blamed for as much of the bill as it did of the covered damage.
+fn Deal.blame(self, storm: Storm) -> Int {
+  var damage = 0
+  for entry in @voyage.log {
+    if entry.loss is some(loss) and loss.cause == :storm and entry.weather.storm == storm {
+      damage += loss.amount
+    }
+  }
+
+  if damage == 0 { 0 } else { @bill() * damage / @covered_loss() }
 }
 
 fn Deal.at_risk(self, day: Day) -> Int {
@@ -57,6 +71,8 @@ pub type Clerk {
   deals: List<Deal> = [],
   postings: List<Posting> = [],
   last_quotes: Map<Int, Int> = Map(),
+  inspected: Set<Int> = Set(),
+  keep: Int? = none,
 }
 
 pub fn Clerk.new() -> Clerk { Clerk {} }
@@ -66,8 +82,13 @@ pub fn Clerk.type_line(edit self, edit playing: Session, line: Str) -> Text {
   before = copy playing.game
   page = playing.answer(line)
   @note_move(before, line.words().list(), flat(page))
-  for day in before.today + 1..=playing.game.today { @note_news(day, flat(page)) }
+  for day in before.today + 1..=playing.game.today {
+    @note_news(day, flat(page))
+    @note_recoveries(day, flat(page))
+  }
+
   if line == "book" { @check_book(page, playing.game.today) }
+  if line == "treaty" { @check_treaties(flat(page), playing.game.today) }
 
   @check_game(playing.game)
   for day in before.today..=playing.game.today {
@@ -95,18 +116,30 @@ fn price_in_book(game: Game, ship: Str) -> Int {
   pence(row.split_text("£").last() else panic("the price is last"))
 }
 
+// Asks what the Widow wants, in a copy of the game.
+fn price_foreseen(game: Game, ship: Str, share: Str) -> Int {
+  var asking = resume(game)
+  page = flat(asking.answer("worst {ship} {share}"))
+  (_, some(rest)) = page.cut_text("price for her is £") else panic("she has a price")
+  pence(rest.cut_text(", at a keep").0)
+}
+
 fn Clerk.note_move(edit self, before: Game, words: [Str], answer: Str) {
   day = before.today
   match words {
-    ["inspect", _] if answer.starts_with("You row out") =>
+    ["inspect", ship] if answer.starts_with("You row out") => {
+      _ = @inspected.add(number(ship))
       @postings.push(Posting { day, item: :inspection, amount: 1200 })
+    }
+    ["treaty", keep] => @keep = keep.to_int()
     ["quote", ship, rate] if answer.contains("You may sign") => @last_quotes[number(
       ship
     )] = if rate.contains(".") { number(rate.replace(".", "")) } else { number(rate) * 10 }
     ["sign", ship, part] if answer.starts_with("You sign") => {
       offer = before.offers.first_where(each => each.ship.number == number(ship))
         else panic("she was at the table")
-      deal = Deal { offer, share: number(part), voyage: offer.set_sail(before.sea).1 }
+      keep = if @inspected.has(number(ship)) { @keep } else { none }
+      deal = Deal { offer, share: number(part), voyage: offer.set_sail(before.sea).1, keep }
       expect flat(table_talk.offers(before)).contains(deal.terms())
       amount = deal.at_risk(day) * @last_quotes[number(ship)] / 1000
       expect answer.contains(
@@ -116,6 +149,14 @@ fn Clerk.note_move(edit self, before: Game, words: [Str], answer: Str) {
 
       @deals.push(deal)
       @postings.push(Posting { day, item: :premium, amount })
+      expect answer.contains("won't cover her") == (@keep is not none and keep is none)
+      if keep is not none {
+        price = price_foreseen(before, ship, part)
+        expect answer.contains("price for her is {money.text(price)},")
+          and price <= deal.at_risk(day)
+        @postings.push(Posting { day, item: :treaty_premium, amount: price })
+        expect @purse(day) >= 0
+      }
     }
     ["pass", ship] if answer.starts_with("Old Quill counts") => {
       amount = price_in_book(before, ship)
@@ -143,6 +184,61 @@ fn Clerk.note_news(edit self, day: Day, page: Str) {
   }
 }
 
+fn Clerk.known_cost(self, keep: Int, storm: Storm, day: Int) -> Int {
+  @deals
+    .filter(deal => deal.keep == keep and deal.voyage.news_day <= day)
+    .sum(deal => deal.blame(storm))
+}
+
+fn Clerk.excess(self, keep: Int, storm: Storm, day: Int) -> Int {
+  max(@known_cost(keep, storm, day) - keep * 240, 0)
+}
+
+// Returns each keep with each storm that its ships met, for the ships heard of in these days.
+fn Clerk.treaty_storms(self, first: Day, last: Day) -> Set<(Int, Storm)> {
+  Set.of(@deals.filter(deal => first <= deal.voyage.news_day <= last).flat_map(deal => {
+    deal.voyage.log.filter_map(entry => (try deal.keep, try entry.weather.storm))
+  }))
+}
+
+// The Widow pays whatever a day's news has added to an excess.
+fn Clerk.note_recoveries(edit self, day: Day, page: Str) {
+  var count = 0
+  for (keep, storm) in @treaty_storms(day, day) {
+    amount = @excess(keep, storm, day) - @excess(keep, storm, day - 1)
+    if amount == 0 { continue }
+    count += 1
+    @postings.push(Posting { day, item: :recovery, amount })
+    expect page.contains(
+      " {calendar.text(day)} The Widow Harcourt repays you {money.text(amount)} for "
+        + "{storm.title()}, above your keep of £{keep.with_commas()}."
+    )
+  }
+
+  expect page.count(" {calendar.text(day)} The Widow Harcourt repays") == count
+}
+
+fn Clerk.check_treaties(self, page: Str, day: Day) {
+  in_force = if @keep is some(keep) { "A keep of £{keep.with_commas()} " } else { "No keep " }
+  parts = page.split_text("Your treaty at a keep of £").list()
+  keeps = Set.of(@deals.filter_map(deal => deal.keep)).keys()
+  expect parts[0].starts_with(in_force) and parts.size == 1 + keeps.size
+  for at, keep in keeps {
+    part = parts[at + 1]
+    expect part.starts_with("{keep.with_commas()} ")
+    for deal in @deals {
+      expect part.contains(" {deal.offer.ship.name} (No. {deal.offer.ship.number}")
+        == (deal.keep == keep)
+    }
+
+    for (_, storm) in @treaty_storms(0, day) {
+      cost = @known_cost(keep, storm, day)
+      row = "{storm.title()} {money.text(cost)} {money.text(@excess(keep, storm, day))}"
+      expect if cost > 0 { part.contains(row) } else { not part.contains(storm.title()) }
+    }
+  }
+}
+
 fn ship_rows(page: Str) -> List<Text> {
   page.lines().map(flat).filter(row => row.words().first()?.to_int() is not none)
 }
@@ -156,8 +252,13 @@ fn Clerk.check_book(self, page: Str, day: Day) {
   for at, deal in at_sea + late {
     expect rows[at].starts_with("{deal.offer.ship.number} {deal.offer.ship.name} ")
     stake = if deal.is_passed { "passed" } else { money.text(deal.at_risk(day)) }
+    keep = match deal.keep {
+      some(pounds) => " £{pounds.with_commas()}"
+      none => if at_sea.any(other => other.keep is not none) { " none" } else { "" }
+    }
+
     expect if at < at_sea.size {
-      rows[at].ends_with(" {stake}")
+      rows[at].ends_with(" {stake}{keep}")
     } else {
       rows[at].contains(" {stake} £")
     }
@@ -183,7 +284,7 @@ fn Clerk.gain(self, item: Item, first: Day, last: Int) -> Int {
   total = @postings
     .filter(posting => posting.item == item and first <= posting.day <= last)
     .sum(posting => posting.amount)
-  if item == :premium { total } else { -total }
+  if item is :premium | :recovery { total } else { -total }
 }
 
 fn Clerk.purse(self, day: Int) -> Int { 2000 * 240 + Item.all.sum(item => @gain(item, 0, day)) }
@@ -220,9 +321,14 @@ fn Clerk.accounts(self, day: Day) -> Text {
     "Claims {money.column(@gain(:claim_paid, first, day))}",
     "Inspections {money.column(@gain(:inspection, first, day))}",
     "Ships passed on {money.column(@gain(:passing, first, day))}",
-    "In your purse {money.column(@purse(day))}",
   ]
 
+  if @gain(:treaty_premium, 0, day) != 0 or @gain(:recovery, 0, day) != 0 {
+    rows.push("Treaty premiums {money.column(@gain(:treaty_premium, first, day))}")
+    rows.push("Treaty recoveries {money.column(@gain(:recovery, first, day))}")
+  }
+
+  rows.push("In your purse {money.column(@purse(day))}")
   flat(rows.join(" "))
 }
 

@@ -57,11 +57,12 @@ fn observe(state: Game) -> List<Text> {
   for number in numbers {
     lines: List<Text> = ["log {number}", "sign {number} 100", "sign {number} 1", "pass {number}"]
     seen += answers(state, ["worst {number} 30", "worst {number} 100"] + lines + ["log {number}"])
+    seen += answers(state, ["treaty 250", "worst {number} 30", "sign {number} 30", "treaty"])
     seen += answers(state, ["inspect {number}"]).filter(page => not page.starts_with("You row out"))
     seen += answers(state, ["quote {number} 5"]).filter(page => not page.starts_with("Captain"))
   }
 
-  seen + answers(state, ["offers", "book", "chart", "worst", "accounts"])
+  seen + answers(state, ["offers", "book", "chart", "worst", "treaty", "accounts"])
 }
 
 // Returns what was seen, which is the same in the game and its twins.
@@ -97,9 +98,15 @@ fn Session.deal(edit self, dealings: [Dealing; 3]) {
 
 type Weeks = Int where 0 <= it <= 30
 
-test "secrets are kept in any game" (seed: u64, dealings: [Dealing; 3], weeks: Weeks) {
+test "secrets are kept in any game" (
+  seed: u64,
+  dealings: [Dealing; 3],
+  weeks: Weeks,
+  has_treaty: Bool,
+) {
   set_time_limit(120s)
   var playing = Session(seed)
+  if has_treaty { _ = playing.answer("treaty 250") }
   for _ in 0..weeks {
     playing.deal(dealings)
     _ = playing.answer("next")
@@ -118,6 +125,7 @@ test "secrets are kept on every page and in every refusal" {
 
   var playing = Session(1), seen = ""
   for week in 0..14 {
+    _ = playing.answer(if week % 4 == 3 { "treaty off" } else { "treaty 250" })
     playing.deal(if week % 2 == 0 { [dear, wary, careful] } else { [blind, blind, wary] })
     seen += check_secrets(playing.game) + check_secrets(game.with_purse(playing.game, 0))
     if playing.game.risks.first_where(held => held.is_overdue(playing.game.today)) is some(late) {
@@ -149,6 +157,10 @@ test "secrets are kept on every page and in every refusal" {
     "no word of her yet",
     "Worst day",
     "If you signed for 30%",
+    "price for her is",
+    "won't cover her",
+    "The Widow Harcourt asks",
+    "Your treaty at a keep",
     "no reckoning left",
     "Accounts to 31 July",
     "== RUINED",

@@ -5,6 +5,7 @@ import ./lanes { Waters }
 import ./risk { Risk }
 import ./sea { Weather }
 import ./staged { flat }
+import ./storms
 
 // Takes up a game part of the way through, for other modules' tests.
 pub fn resume(take game: Game) -> Session { Session { game } }
@@ -13,11 +14,16 @@ type Seat = Int where 0 <= it <= 2
 type Tenths = Int where 1 <= it <= 300
 type Part = Int where 1 <= it <= 100
 
+// A changing keep is one of three by turns, so that a treaty is left and taken up again.
+type KeepChoice = low | high | changing | off
+
 type Move =
   | inspect(Seat)
   | quote(Seat, Tenths)
   | sign(Seat, Part)
   | buy(Seat, Part)
+  | buy_inspected(Seat, Part)
+  | treaty(KeepChoice)
   | pass_overdue
   | pass(u8)
   | log(u8)
@@ -31,13 +37,22 @@ fn lines_for(move: Move, game: Game) -> List<Text> {
     :quote(seat, tenths) => ["quote {first + seat} {tenths / 10}.{tenths % 10}"]
     :sign(seat, share) => ["sign {first + seat} {share}"]
     :buy(seat, share) => ["quote {first + seat} 3", "sign {first + seat} {share / 5 + 1}"]
+    :buy_inspected(seat, share) => [
+      "inspect {first + seat}",
+      "quote {first + seat} 3",
+      "sign {first + seat} {share / 5 + 1}",
+    ]
+    :treaty(:low) => ["treaty 250"]
+    :treaty(:high) => ["treaty 10000"]
+    :treaty(:changing) => ["treaty {250 + game.today / 14 % 3 * 50}"]
+    :treaty(:off) => ["treaty off"]
     :pass_overdue => game.risks
       .filter(risk => risk.is_overdue(game.today))
       .first_items(1)
       .map(risk => "pass {risk.ship.number}")
     :pass(number) => ["pass {number}"]
     :log(number) => ["log {number}"]
-    :look => ["offers", "chart", "worst", "help"]
+    :look => ["offers", "chart", "worst", "worst {first} 30", "treaty", "help"]
     :nonsense(text) => ["x{text}"]
   }
 }
@@ -117,6 +132,13 @@ fn check_game(game: Game, page: Str) {
   expect amounts(page, "Claims").sum() == -claims
   expect amounts(page, "Inspections").sum() == -page.count("You row out") * money.pounds(5)
   expect amounts(page, "Ships passed on").sum() == -game.risks.sum(risk => risk.passed_for else 0)
+  paid = game.risks.sum(risk => risk.cover?.price else 0)
+  repaid = game.repayments.sum(repayment => repayment.amount)
+  expect amounts(page, "Treaty premiums").sum() == -paid
+  expect amounts(page, "Treaty recoveries").sum() == repaid
+  expect flat(page)
+      .contains("{money.text(paid)} in treaty premiums, and she repaid you {money.text(repaid)} in")
+    == (paid + repaid > 0)
   expect [money.pounds(2000)] + amounts(page, "In your purse")
     == amounts(page, "Brought forward") + [game.ledger.purse()]
 
@@ -157,4 +179,45 @@ test "the rules hold in a game that ends in ruin" {
   page = session.play([:buy(0, 100), :buy(1, 100), :buy(2, 100)], 40)
   check_game(session.game, page)
   expect page.contains("== RUINED")
+}
+
+test "the rules hold in games with several treaties, to the end of the lease and to ruin" {
+  set_time_limit(120s)
+  var games = List<Game>()
+  for seed in u64(1)..=8 {
+    var session = Session(seed)
+    part = if seed % 2 == 0 { 25 } else { 70 }
+    keep: KeepChoice = if seed <= 4 { :low } else { :changing }
+    moves: List<Move> = [
+      :treaty(keep),
+      :buy_inspected(0, part),
+      :buy(1, 4),
+      :buy_inspected(2, part),
+      :look,
+    ]
+    page = session.play(if seed % 3 == 0 { moves + [:pass_overdue] } else { moves }, 40)
+    check_game(session.game, page)
+    games.push(session.game)
+  }
+
+  // These show that the games reached the cases that matter.
+  for ending in [Ending.ruined, Ending.served_the_lease] {
+    expect games.any(game => game.ending() == ending and game.repayments.size > 1)
+  }
+
+  expect games.any(game => game.repayments.any(one => {
+    game.repayments.any(other => other.storm == one.storm and other.keep != one.keep)
+  }))
+}
+
+test "one repayment covers two ships whose news comes on the same day" {
+  var session = Session(104)
+  page = session.play([:treaty(:low), :buy_inspected(0, 70), :buy_inspected(1, 70)], 1)
+  check_game(session.game, page)
+  expect session.game.repayments.any(
+    repayment => 2 <= session.game.risks.count(risk => {
+      risk.outcome?.voyage.news_day == repayment.day
+        and storms.known_cost(repayment.storm, risk) > 0
+    })
+  )
 }
