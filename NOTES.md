@@ -10,6 +10,10 @@
 - The ticket's list of what the Widow's price goes by has no weather in it, so here she ignores the
   chart, as the captains do. A player who buys cover only when a tempest is near can beat her.
   Should she read the chart?
+- Her 5% to 35% holds for a player who asks at least a hull's loss. At ruin she keeps what she was paid
+  for the ships at sea and repays nothing for them, so she takes far more from a player who is nearly
+  always ruined: one who quotes 3% all season pays her three to six times what comes back. Her price
+  can't go by the rate, so it can't allow for that. Should she refund those ships at ruin?
 
 ## Rules that must always hold
 1. Ships in the same waters on the same day meet the same weather.

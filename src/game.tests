@@ -118,29 +118,41 @@ test "only an overdue ship can be passed on, once, and at the price that's shown
 }
 
 // Ways to play a whole game. Each uses only what a player is shown.
-type Style = trusting | careful | greedy
+table Style | stake: Int {
+  trusting  | 400
+  careful   | 400
+  bold      | 1000
+  greedy    | 7000
+}
 
 fn Game.bargain(edit self, number: Int, cost: Percent, markups: [Int], stake: Pence) {
   for markup in markups {
     rate = Rate.of(Percent.units(cost.units * markup / 100)) else continue
     (offer, reply) = @quote(number, rate)
     if not reply.is_yes() { continue }
-    _ = @sign(number, min(stake * 100 / offer.ship.passage.value, offer.slip.open_share()))
+    _ = @sign(
+      number,
+      min(stake * 100 / offer.ship.passage.value, offer.slip.open_share()),
+    ) catch Refusal.cannot_afford_cover(_) {
+      return
+    }
+
     return
   }
 }
 
-fn played(seed: u64, style: Style) -> Game {
+fn played(seed: u64, style: Style, keep: Keep? = none) -> Game {
   var game = Game(seed)
+  game.set_keep(keep)
   while game.ending() is none {
     for each in copy game.offers {
       number = each.ship.number
       if style == :trusting {
-        game.bargain(number, each.usual_cost(), [100], pounds(400))
+        game.bargain(number, each.usual_cost(), [100], pounds(style.stake))
       } else if game.inspections_left > 0 and game.ledger.purse() >= inspection_fee {
         hull = game.inspect(number).inspected_hull() else panic("she was just inspected")
         cost = each.cost_with(hull)
-        game.bargain(number, cost, [140, 120], pounds(if style == :careful { 400 } else { 7000 }))
+        game.bargain(number, cost, [140, 120], pounds(style.stake))
       }
     }
 
@@ -165,6 +177,31 @@ test "a player who inspects and signs small shares mostly gains, and is hardly e
 
 test "the same good prices often ruin a player who signs for all they can" {
   expect final_purses(:greedy).count(purse => purse < 0) > 25
+}
+
+// Games that end in ruin count too, though she pays nothing for the ships that are still at sea.
+test "over many games the Widow takes 5% to 35% more than she pays back" {
+  set_time_limit(240s)
+  (style, keep) = each((Style.bold, 500), (Style.greedy, 2000))
+  var takings = 0, repaid = 0
+  for seed in u64(0)..400 {
+    whole_game = played(seed, style, keep).ledger.statement(0)
+    takings += whole_game.treaty_premiums
+    repaid += whole_game.recoveries
+  }
+
+  expect repaid > 0 and repaid * 105 <= takings * 100 <= repaid * 135
+}
+
+test "a treaty changes no ship's voyage, and nothing that her owner is paid" (seed: u64) {
+  set_time_limit(120s)
+  bare = played(seed, :careful)
+  covered = played(seed, :careful, 250)
+  for held in covered.risks {
+    twin = bare.risks.first_where(each => each.ship.number == held.ship.number) else continue
+    expect held.ship == twin.ship and held.premium == twin.premium
+    if not held.is_at_sea() and not twin.is_at_sea() { expect held.outcome == twin.outcome }
+  }
 }
 
 test "passing on every overdue ship costs somewhat more than keeping them" {

@@ -27,6 +27,23 @@ awk 'BEGIN {
 expect_text 'Accounts to 31 December 1721'
 expect_text 'THE BOOKS ARE CLOSED'
 
+# The fullest treaty: all 54 ships that there's time to inspect, with the price of every share.
+awk 'BEGIN {
+  print "treaty 250"
+  for (week = 0; week < 60; week++) {
+    for (n = 3 * week + 1; n <= 3 * week + 2 && n <= 81; n++) {
+      print "inspect " n
+      for (share = 1; share <= 100; share++) print "worst " n " " share
+      print "quote " n " 1\nsign " n " 3"
+    }
+    print "worst\ntreaty\nbook\nnext"
+  }
+}' | "$PROGRAM" --seed 6 > out
+[ "$(grep -c '^You sign for 3%' out)" = 54 ] || { echo "not every ship was covered"; exit 1; }
+expect_text 'The Widow Harcourt repays you'
+expect_text 'Treaty recoveries'
+expect_text 'THE BOOKS ARE CLOSED'
+
 # A line of 20 MB, and then 100,000 short ones, don't stop the game.
 {
   head -c 20000000 /dev/zero | tr '\0' x
