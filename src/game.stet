@@ -8,7 +8,7 @@ import ./names
 import ./offer { Offer, Reply, Ship }
 import ./policy { Share }
 import ./risk { Risk }
-import ./sea { Sea }
+import ./sea { Sea, Storm }
 import ./treaty { Cover, Keep, Repayment }
 
 pub const capital = money.pounds(2000)
@@ -54,6 +54,10 @@ pub type Game {
   claim every held in @risks { held.is_on(@sea) and held.is_up_to_date(@today) }
   claim every each in @offers { each.ship.passage.sails == @today + 1 }
 
+  claim every held in @risks {
+    if held.cover is not none { held.inspected_hull is not none }
+  }
+
   // Ships are valued in hundreds, so the sum at risk is exact, and no claim can be more.
   claim every each in @offers { each.ship.passage.value % 100 == 0 }
   claim every held in @risks { held.ship.passage.value % 100 == 0 }
@@ -64,6 +68,12 @@ pub type Game {
   claim @ledger.total(:claim_paid) == @risks.sum(held => held.claim_paid())
   claim @ledger.total(:treaty_premium) == @risks.sum(held => held.cover?.price else 0)
   claim @ledger.total(:recovery) == @repayments.sum(repayment => repayment.amount)
+
+  // For each storm and treaty, the Widow has repaid just its known cost above the keep.
+  claim every keep: Keep, storm: Storm {
+    treaty.total_for(@repayments, keep, storm)
+      == max(treaty.cost_to(@risks, keep, storm) - keep * 240, 0)
+  }
 
   // Nothing changes the weather or rewrites the ledger, and each posting is dated as it's made.
   claim every method {
@@ -372,12 +382,27 @@ pub fn Game.pass_day(edit self) {
   for at, edit held in @risks {
     invariant @ledger.postings == old @ledger.postings + claims_due(@risks[..at], @today)
     invariant @ledger.total(:claim_paid) == @risks.sum(each => each.claim_paid())
+    invariant @ledger.total(:recovery) == @repayments.sum(each => each.amount)
 
     if held.settle(@today) is some(amount) { @ledger.post(@today, :claim_paid, amount) }
   }
 
+  prove every keep: Keep, storm: Storm {
+    treaty.earlier_cost_to(@risks, keep, storm, @today) == treaty.cost_to(old @risks, keep, storm)
+  } by {
+    treaty.earlier_costs_stand(old @risks, @risks, @today, keep, storm)
+  }
+
   due = treaty.repayments_due(@risks, @repayments, @today)
-  for repayment in due { @ledger.post(@today, :recovery, repayment.amount) }
+  spec after_claims = @ledger.postings
+  for at, repayment in due {
+    invariant @ledger.postings == after_claims + recoveries(due[..at])
+    invariant @ledger.total(:recovery)
+      == @repayments.sum(each => each.amount) + due[..at].sum(each => each.amount)
+
+    @ledger.post(@today, :recovery, repayment.amount)
+  }
+
   @repayments += due
 
   if @is_sitting() and @is_open_for_business() { @seat_captains() }

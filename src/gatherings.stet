@@ -15,11 +15,28 @@ pub data Stake { number: Int, passage: Passage, sum: Pence }
 
 // Leaves out the ships that are settled or passed on.
 pub fn stakes(risks: [Risk]) -> List<Stake> {
-  risks.filter(risk => risk.exposure() > 0).map(risk => Stake {
-    number: risk.ship.number,
-    passage: risk.ship.passage,
-    sum: risk.exposure(),
+  claim result.size == risk.exposed(risks).size
+  claim every at, held in risk.exposed(risks) {
+    result[at].number == held.ship.number
+      and result[at].passage == held.ship.passage
+      and result[at].sum == held.at_risk()
+  }
+
+  exposed = risks.filter(held => held.exposure() > 0)
+  prove identical(exposed, risk.exposed(risks))
+  exposed.map(held => Stake {
+    number: held.ship.number,
+    passage: held.ship.passage,
+    sum: held.exposure(),
   })
+}
+
+pub proof fn stakes_give_no_secret_away(risks: [Risk], twins: [Risk]) {
+  require risk.look_alike(risks, twins)
+
+  claim stakes(risks) == stakes(twins)
+
+  risk.exposed_look_alike(risks, twins)
 }
 
 data Gathering { waters: Waters, day: Day, numbers: List<Int>, sum: Pence }

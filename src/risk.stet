@@ -155,6 +155,23 @@ pub spec fn Risk.looks_like(self, other: Risk) -> Bool {
   identical(self, Risk { ..other, hull: @hull, voyage: @voyage })
 }
 
+pub spec fn look_alike(risks: [Risk], twins: [Risk]) -> Bool {
+  risks.size == twins.size and every at, held in risks { held.looks_like(twins[at]) }
+}
+
+// Returns the ships that put anything at risk.
+pub spec fn exposed(risks: [Risk]) -> [Risk] { risks.filter(held => held.at_risk() > 0) }
+
+pub proof fn exposed_look_alike(risks: [Risk], twins: [Risk]) {
+  require look_alike(risks, twins)
+
+  claim look_alike(exposed(risks), exposed(twins))
+
+  if risks.size > 0 {
+    exposed_look_alike(risks[..risks.size - 1], twins[..risks.size - 1])
+  }
+}
+
 // Says that her log has this sea's weather.
 pub spec fn Risk.is_on(self, sea: Sea) -> Bool {
   every entry in @voyage.log { entry.weather == sea.weather(entry.day, entry.waters) }

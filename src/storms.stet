@@ -47,14 +47,38 @@ fn cost_of(storm: Storm, risk: Risk, outcome: Outcome) -> Pence? {
   outcome.player_pays() * damage / outcome.payments.sum(payment => payment.amount)
 }
 
+// A storm is to blame for the same part of the player's payment as it did of the covered damage.
+pub spec fn blame(storm: Storm, risk: Risk) -> Int {
+  claim result >= 0
+
+  outcome = risk.outcome else return 0
+  covered = outcome.payments.sum(payment => payment.amount)
+  damage = outcome.voyage.log.sum(entry => {
+    if entry.loss is some(loss) and loss.cause == :storm and entry.weather.storm == storm {
+      loss.amount
+    } else {
+      0
+    }
+  })
+
+  if covered == 0 or not risk.policy.causes.has(:storm) { return 0 }
+  risk.claim_paid() * damage / covered
+}
+
 // Returns what the news has blamed on this storm, which is nothing until there's news of her.
 pub fn known_cost(storm: Storm, risk: Risk) -> Pence {
+  claim result == blame(storm, risk)
+
   outcome = risk.outcome else return 0
   cost_of(storm, risk, outcome) else 0
 }
 
 // Returns the storms in her log, in the order that she met them.
 pub fn met_by(outcome: Outcome) -> Set<Storm> {
+  claim every entry in outcome.voyage.log {
+    if entry.weather.storm is some(storm) { result.has(storm) }
+  }
+
   Set.of(outcome.voyage.log.filter_map(entry => entry.weather.storm))
 }
 

@@ -16,11 +16,25 @@ pub fn keep_text(keep: Keep) -> Text { money.text(money.pounds(keep)) }
 // The keep that a ship was signed at, and what the Widow asked for her.
 pub data Cover { keep: Keep, price: Pence }
 
+spec fn crowd(risks: [Risk], keep: Keep) -> [Risk] {
+  risks.filter(held => held.cover?.keep == keep and held.at_risk() > 0)
+}
+
 // Returns the ships of this treaty that could still cost the player anything.
 fn ventures(risks: [Risk], keep: Keep) -> List<Venture> {
-  risks.filter_map(held => {
-    if held.cover?.keep != keep or held.exposure() == 0 { return none }
-    Venture { passage: held.ship.passage, hull: try held.inspected_hull, at_risk: held.exposure() }
+  claim result.size == crowd(risks, keep).size
+  claim every at, held in crowd(risks, keep) {
+    result[at].passage == held.ship.passage
+      and result[at].hull == held.inspected_hull
+      and result[at].at_risk == held.at_risk()
+  }
+
+  ships = risks.filter(held => held.cover?.keep == keep and held.exposure() > 0)
+  prove identical(ships, crowd(risks, keep))
+  ships.map(held => Venture {
+    passage: held.ship.passage,
+    hull: held.inspected_hull else panic("only inspected ships are covered"),
+    at_risk: held.exposure(),
   })
 }
 
@@ -41,30 +55,154 @@ pub fn cover_for(offer: Offer, share: Share, keep: Keep, risks: [Risk]) -> Cover
   Cover { keep, price: widow.price(ship, ventures(risks, keep), money.pounds(keep)) }
 }
 
+// Asks her price in two games that differ only in their secrets. This is only here to be proved.
+pub fn her_price_gives_no_secret_away(
+  one: Offer,
+  other: Offer,
+  share: Share,
+  keep: Keep,
+  risks: [Risk],
+  twins: [Risk],
+) -> Bool {
+  proved require one.looks_like(other) and risk.look_alike(risks, twins)
+  claim result
+
+  proof crowds_look_alike(risks, twins, keep)
+  known = ventures(risks, keep)
+  known_of_twins = ventures(twins, keep)
+  prove known == known_of_twins
+  known == known_of_twins
+    and cover_for(one, share, keep, risks) == cover_for(other, share, keep, twins)
+}
+
+proof fn crowds_look_alike(risks: [Risk], twins: [Risk], keep: Keep) {
+  require risk.look_alike(risks, twins)
+
+  claim risk.look_alike(crowd(risks, keep), crowd(twins, keep))
+
+  if risks.size > 0 {
+    crowds_look_alike(risks[..risks.size - 1], twins[..risks.size - 1], keep)
+  }
+}
+
 pub data Repayment { day: Day, keep: Keep, storm: Storm, amount: Pence }
+
+pub spec fn cost_to(risks: [Risk], keep: Keep, storm: Storm) -> Int {
+  risks.sum(held => if held.cover?.keep == keep { storms.blame(storm, held) } else { 0 })
+}
+
+// Leaves out the ships whose news came today.
+pub spec fn earlier_cost_to(risks: [Risk], keep: Keep, storm: Storm, today: Day) -> Int {
+  risks.sum(held => {
+    if held.cover?.keep == keep and held.outcome?.voyage.news_day != today {
+      storms.blame(storm, held)
+    } else {
+      0
+    }
+  })
+}
+
+pub spec fn total_for(repayments: [Repayment], keep: Keep, storm: Storm) -> Int {
+  repayments.sum(each => if each.keep == keep and each.storm == storm { each.amount } else { 0 })
+}
 
 // Returns what this storm is known to have cost the player, on the ships of this treaty.
 pub fn known_cost(risks: [Risk], keep: Keep, storm: Storm) -> Pence {
+  claim result == cost_to(risks, keep, storm)
+
   risks.sum(held => if held.cover?.keep == keep { storms.known_cost(storm, held) } else { 0 })
 }
 
 pub fn repaid(repayments: [Repayment], keep: Keep, storm: Storm) -> Pence {
+  claim result == total_for(repayments, keep, storm)
+
   repayments.sum(each => if each.keep == keep and each.storm == storm { each.amount } else { 0 })
+}
+
+spec fn owed(risks: [Risk], earlier: [Repayment], keep: Keep, storm: Storm) -> Int {
+  max(cost_to(risks, keep, storm) - keep * 240 - total_for(earlier, keep, storm), 0)
+}
+
+// Says that `due` has all that's owed for each storm, or else has nothing for it because today's
+// news of the first `count` ships adds no cost.
+spec fn is_done_up_to(
+  count: Size,
+  risks: [Risk],
+  earlier: [Repayment],
+  due: [Repayment],
+  today: Day,
+) -> Bool {
+  count <= risks.size and every keep: Keep, storm: Storm {
+    total_for(due, keep, storm) == owed(risks, earlier, keep, storm)
+      or (total_for(due, keep, storm) == 0
+        and cost_to(risks[..count], keep, storm)
+          == earlier_cost_to(risks[..count], keep, storm, today))
+  }
 }
 
 // Returns what the Widow owes after today's news, with one repayment for each storm and treaty.
 pub fn repayments_due(risks: [Risk], earlier: [Repayment], today: Day) -> List<Repayment> {
+  claim every repayment in result { repayment.day == today and repayment.amount > 0 }
+
+  // Where she was square before today's news, she's square after it.
+  claim every keep: Keep, storm: Storm {
+    if total_for(earlier, keep, storm)
+        == max(earlier_cost_to(risks, keep, storm, today) - keep * 240, 0) {
+      total_for(earlier, keep, storm) + total_for(result, keep, storm)
+        == max(cost_to(risks, keep, storm) - keep * 240, 0)
+    }
+  }
+
   var due = List<Repayment>()
-  for held in risks {
+  for at, held in risks {
+    invariant is_done_up_to(at, risks, earlier, due, today)
+
     keep = held.cover?.keep else continue
     outcome = held.outcome else continue
     if outcome.voyage.news_day != today { continue }
-    for storm in storms.met_by(outcome) {
+    met = storms.met_by(outcome)
+    prove every storm: Storm {
+      if not met.has(storm) { storms.blame(storm, held) == 0 }
+    }
+
+    for storm in met {
+      invariant is_done_up_to(at, risks, earlier, due, today)
+      invariant every done: Storm {
+        if met.has(done) and not _rest.has(done) {
+          total_for(due, keep, done) == owed(risks, earlier, keep, done)
+        }
+      }
+
       excess = known_cost(risks, keep, storm) - money.pounds(keep)
       amount = excess - repaid(earlier, keep, storm) - repaid(due, keep, storm)
       if amount > 0 { due.push(Repayment { day: today, keep, storm, amount }) }
     }
   }
 
+  prove every keep: Keep, storm: Storm {
+    earlier_cost_to(risks, keep, storm, today) <= cost_to(risks, keep, storm)
+  }
+
   due
+}
+
+// A day's news leaves the earlier news as it was.
+pub proof fn earlier_costs_stand(
+  before: [Risk],
+  after: [Risk],
+  today: Day,
+  keep: Keep,
+  storm: Storm,
+) {
+  require today > 0, before.size == after.size
+  require every at, held in after {
+    held.is_later(before[at]) and held.is_up_to_date(today) and before[at].is_up_to_date(today - 1)
+  }
+
+  claim earlier_cost_to(after, keep, storm, today) == cost_to(before, keep, storm)
+
+  count = after.size
+  if count > 0 {
+    earlier_costs_stand(before[..count - 1], after[..count - 1], today, keep, storm)
+  }
 }

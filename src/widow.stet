@@ -42,17 +42,16 @@ fn blows(hull: Hull, peak: Wind, rows_away: Int) -> [F64; 4] {
 }
 
 // A ship on one day. `intact` is how much of her is likely to be left to lose.
-data Position { venture: Venture, waters: Waters, intact: F64 }
+data Position { hull: Hull, waters: Waters, intact: F64 }
 
 // Returns one for each day that she's likely to be out, which is longer in a stormy season.
-fn positions(venture: Venture) -> List<Position> {
-  passage = venture.passage
+fn positions(passage: Passage, hull: Hull) -> List<Position> {
   route = passage.lane.route()
   slowness = days_per_fair_day + delay_per_storm * sea.storminess(passage.sails + route.size / 2)
   days = (F64(route.size) * slowness).round().to_int() else panic("a voyage takes some weeks")
-  lost = F64(odds.hazards(passage, Cause.all).cost(venture.hull)) / 1000.0
+  lost = F64(odds.hazards(passage, Cause.all).cost(hull)) / 1000.0
   List.filled_by(days, days_out => Position {
-    venture,
+    hull,
     waters: route[days_out * route.size / days],
     intact: 1.0 - lost * F64(days_out) / F64(days),
   })
@@ -64,7 +63,7 @@ fn Position.blows_from(self, peak: Wind, column: Int, row: Int) -> [F64; 4] {
   var chances = [0.0; 4]
   for her_row in 0..lanes.rows {
     weight = (1.0 - kept) / F64(lanes.rows) + if her_row == row { kept } else { 0.0 }
-    for at, chance in blows(@venture.hull, peak, her_row - @waters.row) {
+    for at, chance in blows(@hull, peak, her_row - @waters.row) {
       chances[at] += chance * weight * @intact
     }
   }
@@ -95,16 +94,16 @@ fn with_ship(burden: Burden, at_risk: Pence, chances: [F64; 4], keep: Pence) -> 
 
 // Returns how often a storm can be expected to strike her with each severity, for each part of the
 // keep that the other ships use up in the same storm.
-fn forecast(ship: Venture, others: [Venture], keep: Pence) -> [Burden; 4] {
-  var fleet = Map<Day, List<Position>>(), expected: [Burden; 4] = [[0.0; 21]; 4]
+fn forecast(passage: Passage, hull: Hull, others: [Venture], keep: Pence) -> [Burden; 4] {
+  var fleet = Map<Day, List<(Position, Pence)>>(), expected: [Burden; 4] = [[0.0; 21]; 4]
   for other in others {
-    for days_out, there in positions(other) {
-      fleet.get_or_insert(other.passage.sails + days_out, []).push(there)
+    for days_out, there in positions(other.passage, other.hull) {
+      fleet.get_or_insert(other.passage.sails + days_out, []).push((there, other.at_risk))
     }
   }
 
-  for days_out, here in positions(ship) {
-    day = ship.passage.sails + days_out
+  for days_out, here in positions(passage, hull) {
+    day = passage.sails + days_out
     company = fleet.get_or_insert(day, [])
     storms = sea.storminess(day) * here.intact / F64(lanes.rows)
     for alike in sea.peaks.chunks_by(peak => peak) {
@@ -113,12 +112,12 @@ fn forecast(ship: Venture, others: [Venture], keep: Pence) -> [Burden; 4] {
         if sea.wind_near(peak, row - here.waters.row) is none { continue }
         var burden: Burden = [0.0; 21]
         burden[0] = storms * F64(alike.size) / F64(sea.peaks.size)
-        for there in company {
+        for (there, at_risk) in company {
           chances = there.blows_from(peak, here.waters.column, row)
-          burden = with_ship(burden, there.venture.at_risk, chances, keep)
+          burden = with_ship(burden, at_risk, chances, keep)
         }
 
-        for severity, chance in blows(ship.hull, peak, row - here.waters.row) {
+        for severity, chance in blows(hull, peak, row - here.waters.row) {
           for used, weight in burden { expected[severity][used] += weight * chance }
         }
       }
@@ -136,7 +135,7 @@ const trillion = 1_000_000_000_000
 // None of these depends on the player's share of her.
 fn strikes(passage: Passage, hull: Hull, others: [Venture], keep: Pence) -> List<Strike> {
   var found = List<Strike>()
-  for severity, burden in forecast(Venture { passage, hull, at_risk: 0 }, others, keep) {
+  for severity, burden in forecast(passage, hull, others, keep) {
     for used, chance in burden {
       found.push(Strike {
         weight: (chance * markup * F64(trillion)).to_int() else panic("a chance is a small number"),
@@ -149,6 +148,16 @@ fn strikes(passage: Passage, hull: Hull, others: [Venture], keep: Pence) -> List
   found
 }
 
+fn expected_payment(ways: [Strike], at_risk: Pence) -> Int {
+  claim result == exact_payment(ways, at_risk)
+
+  ways.sum(strike => strike.weight * max(at_risk * strike.percent / 100 - strike.room, 0))
+}
+
+spec fn exact_payment(ways: [Strike], at_risk: Int) -> Int {
+  ways.sum(strike => strike.weight * max(at_risk * strike.percent / 100 - strike.room, 0))
+}
+
 // `others` are the treaty's ships that are still at risk.
 pub fn price(ship: Venture, others: [Venture], keep: Pence) -> Pence {
   claim result <= ship.at_risk
@@ -156,22 +165,37 @@ pub fn price(ship: Venture, others: [Venture], keep: Pence) -> Pence {
   // She takes nothing for cover that could never pay.
   claim if others.sum(other => other.at_risk) + ship.at_risk <= keep { result == 0 }
 
-  added = strikes(ship.passage, ship.hull, others, keep).sum(strike => {
-    strike.weight * max(ship.at_risk * strike.percent / 100 - strike.room, 0)
-  })
+  added = expected_payment(strikes(ship.passage, ship.hull, others, keep), ship.at_risk)
 
   // She can't have to pay more than is at risk on the ship, or above the keep on the whole treaty.
   above_keep = max(others.sum(other => other.at_risk) + ship.at_risk - keep, 0)
   min(added.ceil_div(trillion), min(ship.at_risk, above_keep))
 }
 
-pub proof fn a_larger_share_is_never_cheaper(
+proof fn more_at_risk_never_pays_less(ways: [Strike], smaller: Pence, larger: Pence) {
+  require smaller <= larger
+
+  claim exact_payment(ways, smaller) <= exact_payment(ways, larger)
+
+  last = ways.last() else return
+  more_at_risk_never_pays_less(ways[..ways.size - 1], smaller, larger)
+  prove smaller * last.percent <= larger * last.percent
+  prove last.weight * max(smaller * last.percent / 100 - last.room, 0)
+    <= last.weight * max(larger * last.percent / 100 - last.room, 0)
+}
+
+// Prices one ship for two sums at risk. This is only here to be proved.
+pub fn a_larger_share_is_never_cheaper(
   ship: Venture,
   larger: Pence,
   others: [Venture],
   keep: Pence,
-) {
+) -> Bool {
   require ship.at_risk <= larger
 
-  claim price(ship, others, keep) <= price(Venture { ..ship, at_risk: larger }, others, keep)
+  claim result
+
+  ways = strikes(ship.passage, ship.hull, others, keep)
+  proof more_at_risk_never_pays_less(ways, ship.at_risk, larger)
+  price(ship, others, keep) <= price(Venture { ..ship, at_risk: larger }, others, keep)
 }
