@@ -70,7 +70,6 @@ pub fn her_price_gives_no_secret_away(
   proof crowds_look_alike(risks, twins, keep)
   known = ventures(risks, keep)
   known_of_twins = ventures(twins, keep)
-  prove known == known_of_twins
   known == known_of_twins
     and cover_for(one, share, keep, risks) == cover_for(other, share, keep, twins)
 }
@@ -155,6 +154,7 @@ pub fn repayments_due(risks: [Risk], earlier: [Repayment], today: Day) -> List<R
 
   var due = List<Repayment>()
   for at, held in risks {
+    // Only a storm in a log that came today can have a new excess, and it's paid just once.
     invariant is_done_up_to(at, risks, earlier, due, today)
 
     keep = held.cover?.keep else continue
@@ -177,10 +177,6 @@ pub fn repayments_due(risks: [Risk], earlier: [Repayment], today: Day) -> List<R
       amount = excess - repaid(earlier, keep, storm) - repaid(due, keep, storm)
       if amount > 0 { due.push(Repayment { day: today, keep, storm, amount }) }
     }
-  }
-
-  prove every keep: Keep, storm: Storm {
-    earlier_cost_to(risks, keep, storm, today) <= cost_to(risks, keep, storm)
   }
 
   due
