@@ -134,6 +134,8 @@ fn check_game(game: Game, page: Str) {
   expect amounts(page, "Ships passed on").sum() == -game.risks.sum(risk => risk.passed_for else 0)
   paid = game.risks.sum(risk => risk.cover?.price else 0)
   repaid = game.repayments.sum(repayment => repayment.amount)
+  expect repaid
+    <= game.risks.sum(risk => if risk.cover is none { 0 } else { check_settlement(risk) })
   expect amounts(page, "Treaty premiums").sum() == -paid
   expect amounts(page, "Treaty recoveries").sum() == repaid
   expect flat(page)

@@ -64,6 +64,13 @@ fn price_after(commands: Str) -> Int {
   playing.paid_for(2)
 }
 
+test "her price rises with the share, up to all that's open" {
+  var playing = Session(28)
+  _ = playing.enter("treaty 500, inspect 1, inspect 2, quote 1 3, sign 1 15")
+  prices = List.filled_by(60, at => playing.game.prospect(2, at + 1).cover?.price else 0)
+  for at in 1..60 { expect 0 < prices[at - 1] < prices[at] < pounds(40 * at) }
+}
+
 test "only the ships of the same treaty make her dearer" {
   alone = price_after("treaty off")
   expect price_after("treaty 500, sign 1 15, treaty off") > alone
