@@ -10,10 +10,10 @@
 - The ticket's list of what the Widow's price goes by has no weather in it, so here she ignores the
   chart, as the captains do. A player who buys cover only when a tempest is near can beat her.
   Should she read the chart?
-- Her 5% to 35% holds for a player who asks at least a hull's loss. At ruin she keeps what she was paid
-  for the ships at sea and repays nothing for them, so she takes far more from a player who is nearly
-  always ruined: one who quotes 3% all season pays her three to six times what comes back. Her price
-  can't go by the rate, so it can't allow for that. Should she refund those ships at ruin?
+- Her 5% to 35% holds for a player who asks at least a hull's loss. At ruin she keeps what she was
+  paid for the ships at sea and repays nothing for them, so she takes far more from a player who is
+  nearly always ruined: one who quotes 3% all season pays her three to six times what comes back.
+  Her price can't go by the rate, so it can't allow for that. Should she refund those ships at ruin?
 
 ## Rules that must always hold
 1. Ships in the same waters on the same day meet the same weather.
@@ -85,12 +85,14 @@
 - Her price is her estimate of what the ship adds to her payments, rounded up to a penny. It goes by
   hull, season, lane, share, keep and the treaty's other ships that are still at risk, and never by
   the agreed rate. Crowding the same waters makes it dearer. A larger share is never cheaper, and it
-  never exceeds the sum at risk. It's nothing while all that's at risk in the treaty is within the keep.
+  never exceeds the sum at risk. It's nothing while all that's at risk in the treaty is within the
+  keep.
 - Over many games she takes 5% to 35% more than she pays back.
 - A storm's cost on a ship is the part of the player's payment that the news blames on it, edge
   included. She repays what its costs on a treaty's ships come to above the keep, on each claim's
   day, before ruin is judged, and also after `retire`. The news names the storm and the sum.
 - Claims, sums at risk and what a storm is said to have cost are all shown before her repayments. A
   ship that's passed on adds no cost, and brings no refund.
-- The accounts have her two rows, and the closing page her totals, once any money has gone to or from
-  her. Cover that cost nothing doesn't count. `book` has a column of keeps while a ship in it has one.
+- The accounts have her two rows, and the closing page her totals, once any money has gone to or
+  from her. Cover that cost nothing doesn't count. `book` has a column of keeps while a ship in it
+  has one.

@@ -25,13 +25,21 @@ Three captains come each week. In game 7 you might begin by typing `inspect 1`, 
 | `quote N RATE` | name your price, in percent. A captain hears two prices |
 | `sign N SHARE` | take that percentage of her risk, at the agreed price |
 | `pass N` | pay another insurer to take your share of an overdue ship |
+| `worst`, `worst N SHARE` | see the most that you'll have at risk in each waters on one day, or would if you signed |
+| `treaty KEEP`, `treaty off` | insure the inspected ships that you sign from now on against storms, or stop |
+| `treaty` | see your keep, and each treaty's ships, cost and repayments |
 | `next` | let a week go by. The accounts are printed at each month's end |
 | `offers`, `book`, `chart`, `accounts` | see the captains, your ships, the storms, or the month so far |
 | `log N` | read a ship's policy, and her log once there's news of her |
 | `retire`, `quit`, `help` | wait for your ships and close the books, leave at once, or see this list |
 
-Be wary of a captain who agrees too quickly, and look at the chart before you sign for one more ship
+Be wary of a captain who agrees too quickly, and try `worst` before you sign for one more ship
 that has to cross the Channel. There are 12 pence (d) to a shilling (s), and 20 shillings to a pound.
+
+Your keep, from £250 to £10,000, is what you'll bear from any one storm. After `treaty 500` you pay
+the Widow Harcourt for each inspected ship that you sign, and `worst N SHARE` gives her price first.
+When one storm has cost you more than £500 on those ships together, she repays the rest. She pays
+nothing for pirates, fire or leaks, and ships at another keep are another treaty.
 
 ## What's proved
 The proofs are about the game's moves and the figures behind its pages. Apart from the last item
@@ -52,26 +60,38 @@ here, they stop short of what's typed and printed.
   Unless you quit or are ruined, the game doesn't end until every policy is settled.
 - **Passing on.** Only the name on your line changes. You then pay nothing for her, and her owner
   is still paid in full. The price is never more than you had at risk.
+- **Treaties.** A ship is covered just if you had inspected her and a keep was in force when you
+  signed, and she stays under that keep. After every move, for each storm and treaty, the Widow has
+  repaid exactly its known cost above the keep. That cost is the storm's part of what you paid for
+  the treaty's ships, so nothing comes back for another cause or ship.
+- **The Widow's price.** It's never more than the sum at risk on the ship, and paying it never puts
+  you in debt. With all else the same, a larger sum at risk is never cheaper. That it's a fair
+  estimate, and that it ignores the agreed rate, are only tested.
 - **Moves.** An inspection, quote, signature or pass goes through whenever the rules allow it, and
   touches no other ship. If it's refused, nothing changes.
-- **The ledger.** Each fee, premium, price and claim is entered once, for the right amount and on
-  the day that it's paid. No entry is ever changed.
+- **The ledger.** Each fee, premium, price, claim and repayment is entered once, for the right amount
+  and on the day that it's paid. No entry is ever changed.
 - **The accounts.** From any first day, each cash heading has just its own entries, and together
   with what's brought forward they come to your purse. For any list of ships, the arrivals, wrecks,
   claims and exposure are counted rightly, including ships that were passed on. Choosing the month's
   first day and each lane's ships is only tested.
 - **Secrets.** The text of one offer, of a receipt for signing or passing, and of `log` doesn't
   depend on an uninspected hull or on a fate that there's no news of. Nor does a ship's exposure,
-  her price to pass, or whether she's overdue. The pages that list several ships, and the refusals,
-  are only tested for this. The compiler keeps those secrets private to src/offer.stet and
-  src/risk.stet, and package.stet limits who may call the functions that give them away.
+  her price to pass, whether she's overdue, the Widow's price, or the list of ships and sums that
+  `worst` works from. The code for those last two is never given the sea. The pages that list
+  several ships, and the refusals, are only tested for this. The compiler keeps those secrets
+  private to src/offer.stet and src/risk.stet, and package.stet limits who may call the functions
+  that give them away.
 
 ## What's only tested
 - That a typed line makes the right move, and that the pages print the right figures. In whole games
   of generated commands, a second set of books is worked out from the offers, and compared with the
-  policies, the ledger, the book, the claims in the news and every row of the printed accounts.
-- That the offers, the book, the chart, the weekly report, the accounts and the refusals are the
-  same in games that differ only in uninspected hulls, unheard fates and the weather to come.
+  policies, the ledger, the book, the treaties, the claims and repayments in the news and every row
+  of the printed accounts.
+- That `worst` has the right gatherings, order and marks, against a plain list of every gathering.
+- That the offers, the book, the chart, `worst`, `treaty`, the weekly report, the accounts and the
+  refusals are the same in games that differ only in uninspected hulls, unheard fates and the
+  weather to come.
 - That the printed logs and news have the right weather and causes, and that a storm is blamed for
   just its own damage.
 - When captains come and go, that each ship has her own number, that you get two inspections a week,
@@ -80,6 +100,10 @@ here, they stop short of what's typed and printed.
 - The odds that you're shown and that captains go by. They're within a fifth of the real losses, over
   a whole season, for policies that name all four causes. One offer's can be further out (NOTES.md).
 - The market's rate for an overdue ship.
+- That a worse hull, a stormier season and crowding make the Widow dearer, and that she takes 5% to
+  35% more than she pays back. Over 4,000 games of a player who inspects and haggles, she took 16%
+  more for £1,000 a ship at a keep of £500, and 18% more for all that's open at a keep of £2,000. The
+  tests replay 400 of each. She takes far more from a player who is usually ruined (NOTES.md).
 - The balance: careful play mostly gains, blind trust mostly loses, and large shares risk ruin.
 - The wording and layout of the pages.
 
