@@ -8,7 +8,7 @@
   by? Here it's the purse that signing would leave: less the Widow's price, and with the premium only
   if a rate has been agreed.
 - The ticket's list of what the Widow's price goes by has no weather in it, so here she ignores the
-  chart, as the captains do. A player who buys cover only when a tempest is near can beat her.
+  chart, as the captains do. A player who buys cover only when a tempest is near might beat her.
   Should she read the chart?
 - Her 5% to 35% holds for a player who asks at least a hull's loss. At ruin she keeps what she was
   paid for the ships at sea and repays nothing for them, so she takes far more from a player who is
