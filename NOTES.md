@@ -1,19 +1,11 @@
 # Notes
 
 ## Open questions
-- The treaty ticket's case 7 (game 1157, no treaty) has a debt of £382 10s. The game has always given
-  £381 10s: £2,000, less £5 to inspect, plus £73 10s of premium, less the claim of £2,450. Any other
-  figure would break rule 7, so it's taken as a slip in the ticket. Is it?
-- `worst N SHARE` is "as if I'd signed", but needs no agreed price, so which purse do its marks go
-  by? Here it's the purse that signing would leave: less the Widow's price, and with the premium only
-  if a rate has been agreed.
-- The ticket's list of what the Widow's price goes by has no weather in it, so here she ignores the
-  chart, as the captains do. A player who buys cover only when a tempest is near might beat her.
-  Should she read the chart?
-- Her 5% to 35% holds for a player who asks at least a hull's loss. At ruin she keeps what she was
-  paid for the ships at sea and repays nothing for them, so she takes far more from a player who is
-  nearly always ruined: one who quotes 3% all season pays her three to six times what comes back.
-  Her price can't go by the rate, so it can't allow for that. Should she refund those ships at ruin?
+- The ticket has old Quill price an overdue ship by her hull, and name it in his receipt. For a ship
+  that I haven't inspected, that would break rule 9, which the ticket doesn't mention: the weekly list
+  would give her hull away for nothing. So he goes by her hull only if I inspected her, as in all five
+  cases. Otherwise he goes by her age, and still overcharges for a sound hull. Should rule 9 have an
+  exception for overdue ships?
 
 ## Rules that must always hold
 1. Ships in the same waters on the same day meet the same weather.
@@ -33,6 +25,7 @@
     owner is paid.
 12. Neither `worst` nor the Widow's price gives away a fate, an uninspected hull or the weather to
     come.
+13. `pass` costs exactly the price that I was shown that day, and never more than I had at risk.
 
 ## Other rules
 - A game lasts from July to December, or until the player retires or is ruined.
@@ -54,8 +47,13 @@
   wreck comes 8 to 18 days after she was due, or after the wreck if that was later. The accounts
   count a wreck in the month that it's heard of, and a ship taken by pirates counts as one.
 - A ship is overdue from the day after she's due. Only the player's whole share can be passed on, and
-  the buyer then bears all of its losses, even earlier ones. His price never exceeds the sum at risk,
-  and depends on the weather so far but not on her real hull or fate.
+  the buyer then bears all of its losses, even earlier ones.
+- Old Quill's price is what ships like her would have lost to her named causes, on her voyage and in
+  the weather so far, among those that would still be missing today, plus his profit. If she was
+  inspected, those are ships with her hull, whatever her age, and otherwise they're ships of her age.
+  A sound hull can be the dearer, since she has fewer excuses for being late.
+- The receipt for `pass` ends with what he went by: "He rates her hull as sound.", or "He rates her by
+  her age, since you haven't inspected her."
 - Exposure is the most that the player could have to pay. A ship that was passed on adds none, but
   still counts as at sea, and as an arrival or a wreck.
 - The player may sign for more than the purse holds, but can't inspect or pass on credit. A claim is
@@ -72,7 +70,9 @@
   then the earlier day, then the waters' name. Sums greater than the purse are marked.
 - It leaves out empty waters, and ships that are settled or passed on. A last line totals the ships
   with no reckoning left, which are those that are due tomorrow or earlier.
-- `worst N SHARE` changes nothing, and refuses a wrong ship or share as `sign` does.
+- `worst N SHARE` changes nothing, and refuses a wrong ship or share as `sign` does. Its marks go by
+  the purse that signing would leave: less the Widow's price, and with the premium only if a rate has
+  been agreed.
 
 ### Treaties
 - A keep is in whole pounds from 250 to 10,000, typed as plain digits. Setting it, and `treaty off`,
@@ -84,10 +84,11 @@
   ship isn't covered.
 - Her price is her estimate of what the ship adds to her payments, rounded up to a penny. It goes by
   hull, season, lane, share, keep and the treaty's other ships that are still at risk, and never by
-  the agreed rate. Crowding the same waters makes it dearer. A larger share is never cheaper, and it
-  never exceeds the sum at risk. It's nothing while all that's at risk in the treaty is within the
-  keep.
-- Over many games she takes 5% to 35% more than she pays back.
+  the agreed rate or the chart. Crowding the same waters makes it dearer. A larger share is never
+  cheaper, and it never exceeds the sum at risk. It's nothing while all that's at risk in the treaty
+  is within the keep.
+- Over many games she takes 5% to 35% more than she pays back, from a player who asks at least a
+  hull's loss and buys cover whatever the weather. She refunds nothing at ruin.
 - A storm's cost on a ship is the part of the player's payment that the news blames on it, edge
   included. She repays what its costs on a treaty's ships come to above the keep, on each claim's
   day, before ruin is judged, and also after `retire`. The news names the storm and the sum.
