@@ -109,9 +109,9 @@ fn pence(text: Str) -> Int {
   parts[0] * 240 + (parts.get(1) else 0) * 12 + (parts.get(2) else 0)
 }
 
-fn price_in_book(game: Game, ship: Str) -> Int {
-  book = news.book(game)
-  (_, some(overdue)) = book.cut_text("\"pass\" costs") else panic("she's overdue")
+// Reads a ship's price from a page's list of overdue ships.
+pub fn price_listed(page: Str, ship: Str) -> Int {
+  (_, some(overdue)) = page.cut_text("\"pass\" costs") else panic("she's overdue")
   row = overdue.lines().first_where(line => line.words().first() == ship) else panic("she's listed")
   pence(row.split_text("£").last() else panic("the price is last"))
 }
@@ -159,7 +159,7 @@ fn Clerk.note_move(edit self, before: Game, words: [Str], answer: Str) {
       }
     }
     ["pass", ship] if answer.starts_with("Old Quill counts") => {
-      amount = price_in_book(before, ship)
+      amount = price_listed(news.book(before), ship)
       edit deal = @deals.first_where(each => each.offer.ship.number == number(ship))
         else panic("she was signed for")
       expect day > deal.offer.ship.passage.due() and 0 < amount <= deal.at_risk(day)

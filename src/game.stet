@@ -2,7 +2,7 @@
 import random
 import ./calendar { Day }
 import ./ledger { Item, Ledger, Posting }
-import ./market
+import ./market { Likeness }
 import ./money { Pence, Rate }
 import ./names
 import ./offer { Offer, Reply, Ship }
@@ -293,12 +293,17 @@ pub fn Game.sign(edit self, number: Int, share: Share) -> Risk {
 pub fn Game.price_to_pass(self, held: Risk) -> Pence {
   claim result <= held.exposure()
 
-  // It's the market's rate for what's publicly known of her today, on the sum at risk.
+  // It's today's rate on the sum at risk, for her hull if she was inspected, or else for her age.
   spec ship = held.ship
-  spec asked = market.overdue_rate(@sea, ship.passage, ship.age, held.policy.causes, @today)
+  spec asked = match held.inspected_hull {
+    some(found) => market.overdue_rate(@sea, ship.passage, :hull(found), held.policy.causes, @today)
+    none => market.overdue_rate(@sea, ship.passage, :age(ship.age), held.policy.causes, @today)
+  }
+
   claim result == held.exposure() * asked.units / 1000
 
-  rate = market.overdue_rate(@sea, held.ship.passage, held.ship.age, held.policy.causes, @today)
+  like: Likeness = if held.inspected_hull is some(hull) { :hull(hull) } else { :age(held.ship.age) }
+  rate = market.overdue_rate(@sea, held.ship.passage, like, held.policy.causes, @today)
   money.price(held.exposure(), rate)
 }
 

@@ -214,7 +214,8 @@ test "passing on every overdue ship costs somewhat more than keeping them" {
       if outcome.voyage.news_day <= first_chance { continue }
 
       passage = held.ship.passage
-      rate = market.overdue_rate(game.sea, passage, held.ship.age, held.policy.causes, first_chance)
+      like = held.inspected_hull.map(hull => Likeness.hull(hull)) else Likeness.age(held.ship.age)
+      rate = market.overdue_rate(game.sea, passage, like, held.policy.causes, first_chance)
       prices += money.price(passage.value * held.signed_share / 100, rate)
       claims += outcome.player_pays()
     }

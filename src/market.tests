@@ -1,28 +1,167 @@
+import random
+import ./clerk { price_listed }
+import ./money { pounds }
 import ./sea { Storm, Weather }
-import ./staged { tempest_in_biscay }
+import ./session { Session }
+import ./staged { flat, tempest_in_biscay }
 
 const to_lisbon = Passage { lane: :lisbon, value: 240_000, sails: 1 }
 
+const likenesses: List<Likeness> = [
+  :age(10),
+  :hull(:sound),
+  :hull(:fair),
+  :hull(:worn),
+  :hull(:rotten),
+]
+
 test "the price climbs as a ship stays missing after a storm" {
-  rates = [19, 23, 26].map(day => overdue_rate(tempest_in_biscay(), to_lisbon, 10, [:storm], day))
+  rates =
+    [19, 23, 26].map(day => overdue_rate(tempest_in_biscay(), to_lisbon, :age(10), [:storm], day))
   expect rates[0] < rates[1] < rates[2]
 }
 
+test "it climbs for each hull too, until it's the whole sum insured" {
+  like: Likeness = :hull(each(Hull.all))
+  rates = [19, 21, 23].map(day => overdue_rate(tempest_in_biscay(), to_lisbon, like, [:storm], day))
+  expect rates[0] < rates[1] < rates[2]
+
+  // Pirates have some of the missing, so only a policy that names every cause is sure to get there.
+  expect overdue_rate(tempest_in_biscay(), to_lisbon, like, Cause.all, 30) == 100
+}
+
 test "a ship that was only becalmed is cheaper than one that met a tempest" {
+  like = each(likenesses)
   becalmed = Sea.fair().with_spell(Weather { wind: :calm }, :biscay, 3, 9)
-  expect overdue_rate(becalmed, to_lisbon, 10, [:storm], 19) < 10
-  expect overdue_rate(tempest_in_biscay(), to_lisbon, 10, [:storm], 19) > 25
+  expect overdue_rate(becalmed, to_lisbon, like, [:storm], 19) < 10
+  expect overdue_rate(tempest_in_biscay(), to_lisbon, like, [:storm], 19) > 25
 }
 
 test "a storm adds nothing to the price of a policy that doesn't name it" {
-  expect overdue_rate(tempest_in_biscay(), to_lisbon, 10, [:fire], 19) < 10
+  like = each(likenesses)
+  expect overdue_rate(tempest_in_biscay(), to_lisbon, like, [:fire], 19) < 10
 }
 
 test "the market can't foresee tomorrow's storm" {
+  like = each(likenesses)
   tempest = Weather { wind: :tempest, storm: Storm { number: 1, peak: :tempest } }
   worse = tempest_in_biscay().with_spell(tempest, :channel, 20, 5)
-  expect overdue_rate(worse, to_lisbon, 10, [:storm], 19)
-    == overdue_rate(tempest_in_biscay(), to_lisbon, 10, [:storm], 19)
+  expect overdue_rate(worse, to_lisbon, like, [:storm], 19)
+    == overdue_rate(tempest_in_biscay(), to_lisbon, like, [:storm], 19)
 }
 
-expect overdue_rate(Sea.fair(), to_lisbon, 10, [:storm], 300) == 61
+test "there's a price even if no ship like her would be so late" {
+  like = each(likenesses)
+  expect overdue_rate(Sea.fair(), to_lisbon, like, [:storm], 300) == 61
+}
+
+test "he asks a tenth more than missing ships with her hull have lost, and 6% besides" {
+  hull = each(Hull.all)
+  causes: List<Cause> = each([:storm], [:pirates, :fire, :leak])
+  storm = Weather { wind: :storm, storm: Storm { number: 0, peak: :storm } }
+  sea = Sea.fair().with_spell(storm, :biscay, 5, 5)
+  today = 19
+
+  // These ships have other luck than the ones that he sails, so the two only agree roughly.
+  var rng = random.new(1), insured = 0, lost = 0
+  for _ in 0..10_000 {
+    sailed = voyage.sail(sea, to_lisbon, hull, rng.next())
+    if sailed.news_day <= today { continue }
+    insured += to_lisbon.value
+    for entry in sailed.log {
+      if entry.day <= today and entry.loss is some(loss) and causes.has(loss.cause) {
+        lost += loss.amount
+      }
+    }
+  }
+
+  asked = overdue_rate(sea, to_lisbon, :hull(hull), causes, today)
+  expect (asked.units - (lost * 1100 / insured + 60)).abs() <= 25
+}
+
+fn Session.take_unseen(edit self, number: Int, share: Int) {
+  _ = @answer("quote {number} 1")
+  expect @answer("sign {number} {share}").starts_with("You sign")
+}
+
+fn Session.take_inspected(edit self, number: Int, share: Int) {
+  _ = @answer("inspect {number}")
+  @take_unseen(number, share)
+}
+
+// Returns the last week's page.
+fn Session.wait_until(edit self, date: Str) -> Text {
+  loop {
+    page = @answer("next")
+    expect not @is_over()
+    if calendar.text(@game.today) == date { return page }
+  }
+}
+
+// Passes a ship on that day, and returns the price, which the weekly list, the book, the receipt
+// and the purse all agree on.
+fn Session.pass_on(edit self, date: Str, number: Int) -> Int {
+  price = price_listed(@wait_until(date), "{number}")
+  expect price_listed(@answer("book"), "{number}") == price
+
+  purse = @game.ledger.purse()
+  receipt = flat(@answer("pass {number}"))
+  expect receipt.contains("your {money.text(price)} twice")
+  expect @game.ledger.purse() == purse - price
+  price
+}
+
+test "a sound hull is cheaper than her age made her, and then costs the player nothing" {
+  var playing = Session(6)
+  playing.take_inspected(3, 10)
+  _ = playing.wait_until("5 Aug")
+  expect playing.answer("pass 3").starts_with("Old Quill deals only in overdue ships")
+  expect pounds(220) <= playing.pass_on("12 Aug", 3) <= pounds(280)
+
+  page = flat(playing.wait_until("26 Aug"))
+  expect page.contains("24 Aug The Diligence (No. 3)")
+  expect page.contains("Her underwriters owe £1,011 16s 11d, and you pay £0.")
+}
+
+test "a young ship with a rotten hull is priced as rotten" {
+  var playing = Session(2)
+  playing.take_inspected(1, 10)
+  expect pounds(205) <= playing.pass_on("12 Aug", 1) <= pounds(255)
+}
+
+test "an old ship with a fair hull is priced as fair" {
+  var playing = Session(5)
+  playing.take_inspected(2, 10)
+  expect pounds(150) <= playing.pass_on("12 Aug", 2) <= pounds(200)
+}
+
+test "a sound hull with no excuse for being late is dearer than her age made her" {
+  var playing = Session(31)
+  playing.take_inspected(3, 10)
+  expect pounds(380) <= playing.pass_on("5 Aug", 3) <= pounds(400)
+}
+
+test "a ship in a treaty is priced by her hull, and then adds nothing to the Widow's payments" {
+  var playing = Session(28)
+  _ = playing.answer("treaty 250")
+  for number in [2, 3] { playing.take_inspected(number, 15) }
+  expect pounds(465) <= playing.pass_on("5 Aug", 2) <= pounds(520)
+
+  page = flat(playing.answer("retire"))
+  expect page.contains("24 Aug The Widow Harcourt repays you £230 for")
+    and page.count("repays") == 1
+}
+
+// Pricing these by their hulls would tell the player what only an inspection should.
+test "the same ships are priced by their ages if they weren't inspected" {
+  (seed, number, date, price) = each(
+    (6, 3, "12 Aug", "£437 10s"),
+    (2, 1, "12 Aug", "£137 16s"),
+    (5, 2, "12 Aug", "£295 12s 7d"),
+    (31, 3, "5 Aug", "£297 12s"),
+  )
+
+  var playing = Session(u64(seed))
+  playing.take_unseen(number, 10)
+  expect money.text(playing.pass_on(date, number)) == price
+}

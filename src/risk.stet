@@ -36,6 +36,9 @@ pub type Risk {
 
   claim @voyage.log.sum(entry => entry.amount_lost()) <= @ship.passage.value
 
+  // The hull that an inspection found, which old Quill prices her by, is the one that she has.
+  claim if @inspected_hull is some(found) { found == @hull }
+
   // The news is of her real hull and voyage, and her policy was settled on that voyage's losses.
   claim if @outcome is some(outcome) {
     outcome.hull == @hull
