@@ -164,6 +164,13 @@ fn Clerk.note_move(edit self, before: Game, words: [Str], answer: Str) {
         else panic("she was signed for")
       expect day > deal.offer.ship.passage.due() and 0 < amount <= deal.at_risk(day)
       expect answer.contains("your {money.text(amount)} twice")
+      expect flat(answer).ends_with(
+        if @inspected.has(number(ship)) {
+          "He rates her hull as {deal.offer.set_sail(before.sea).0.name}."
+        } else {
+          "He rates her by her age, since you haven't inspected her."
+        }
+      )
 
       deal.is_passed = true
       @postings.push(Posting { day, item: :passing, amount })

@@ -99,14 +99,14 @@ fn Session.wait_until(edit self, date: Str) -> Text {
 }
 
 // Passes a ship on that day, and returns the price, which the weekly list, the book, the receipt
-// and the purse all agree on.
-fn Session.pass_on(edit self, date: Str, number: Int) -> Int {
+// and the purse all agree on. `rating` is the receipt's last sentence.
+fn Session.pass_on(edit self, date: Str, number: Int, rating: Str) -> Int {
   price = price_listed(@wait_until(date), "{number}")
   expect price_listed(@answer("book"), "{number}") == price
 
   purse = @game.ledger.purse()
   receipt = flat(@answer("pass {number}"))
-  expect receipt.contains("your {money.text(price)} twice")
+  expect receipt.contains("your {money.text(price)} twice") and receipt.ends_with(rating)
   expect @game.ledger.purse() == purse - price
   price
 }
@@ -116,7 +116,7 @@ test "a sound hull is cheaper than her age made her, and then costs the player n
   playing.take_inspected(3, 10)
   _ = playing.wait_until("5 Aug")
   expect playing.answer("pass 3").starts_with("Old Quill deals only in overdue ships")
-  expect pounds(220) <= playing.pass_on("12 Aug", 3) <= pounds(280)
+  expect pounds(220) <= playing.pass_on("12 Aug", 3, "He rates her hull as sound.") <= pounds(280)
 
   page = flat(playing.wait_until("26 Aug"))
   expect page.contains("24 Aug The Diligence (No. 3)")
@@ -126,26 +126,26 @@ test "a sound hull is cheaper than her age made her, and then costs the player n
 test "a young ship with a rotten hull is priced as rotten" {
   var playing = Session(2)
   playing.take_inspected(1, 10)
-  expect pounds(205) <= playing.pass_on("12 Aug", 1) <= pounds(255)
+  expect pounds(205) <= playing.pass_on("12 Aug", 1, "He rates her hull as rotten.") <= pounds(255)
 }
 
 test "an old ship with a fair hull is priced as fair" {
   var playing = Session(5)
   playing.take_inspected(2, 10)
-  expect pounds(150) <= playing.pass_on("12 Aug", 2) <= pounds(200)
+  expect pounds(150) <= playing.pass_on("12 Aug", 2, "He rates her hull as fair.") <= pounds(200)
 }
 
 test "a sound hull with no excuse for being late is dearer than her age made her" {
   var playing = Session(31)
   playing.take_inspected(3, 10)
-  expect pounds(380) <= playing.pass_on("5 Aug", 3) <= pounds(400)
+  expect pounds(380) <= playing.pass_on("5 Aug", 3, "He rates her hull as sound.") <= pounds(400)
 }
 
 test "a ship in a treaty is priced by her hull, and then adds nothing to the Widow's payments" {
   var playing = Session(28)
   _ = playing.answer("treaty 250")
   for number in [2, 3] { playing.take_inspected(number, 15) }
-  expect pounds(465) <= playing.pass_on("5 Aug", 2) <= pounds(520)
+  expect pounds(465) <= playing.pass_on("5 Aug", 2, "He rates her hull as worn.") <= pounds(520)
 
   page = flat(playing.answer("retire"))
   expect page.contains("24 Aug The Widow Harcourt repays you £230 for")
@@ -163,5 +163,6 @@ test "the same ships are priced by their ages if they weren't inspected" {
 
   var playing = Session(u64(seed))
   playing.take_unseen(number, 10)
-  expect money.text(playing.pass_on(date, number)) == price
+  rating = "He rates her by her age, since you haven't inspected her."
+  expect money.text(playing.pass_on(date, number, rating)) == price
 }

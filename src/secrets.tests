@@ -116,6 +116,17 @@ test "secrets are kept in any game" (
   _ = check_secrets(playing.game)
 }
 
+test "old Quill names the hull of an overdue ship only if she was inspected" {
+  idle = Dealing { inspects: false, quote: :nothing, signs: false }
+  inspects = each(true, false)
+  var playing = Session(6)
+  playing.deal([idle, idle, Dealing { inspects, quote: :low, signs: true }])
+  for _ in 0..6 { _ = playing.answer("next") }
+
+  seen = check_secrets(playing.game)
+  expect seen.contains("Old Quill counts") and seen.contains("He rates her hull as") == inspects
+}
+
 test "secrets are kept on every page and in every refusal" {
   set_time_limit(120s)
   blind = Dealing { inspects: false, quote: :low, signs: true }
@@ -152,6 +163,7 @@ test "secrets are kept on every page and in every refusal" {
     "He has refused",
     "You sign for 1%",
     "Old Quill counts",
+    "He rates her by her age",
     "\"pass\" costs",
     "By your reckoning it caught",
     "no word of her yet",

@@ -163,9 +163,15 @@ pub fn signature(risk: Risk, keep: Keep?) -> Text {
 
 pub fn passing(risk: Risk) -> Text {
   price = risk.passed_for else panic("she was just passed on")
+  rating = if risk.inspected_hull is some(hull) {
+    "He rates her hull as {hull.name}."
+  } else {
+    "He rates her by her age, since you haven't inspected her."
+  }
+
   paragraph(
     "Old Quill counts your {money.text(price)} twice, and writes his name over yours. The "
-      + "{risk.ship.name} is his worry now."
+      + "{risk.ship.name} is his worry now. {rating}"
   )
 }
 
