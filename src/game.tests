@@ -224,6 +224,29 @@ test "passing on every overdue ship costs somewhat more than keeping them" {
   expect claims < prices < claims * 3 / 2
 }
 
+// By age, he'd clear about 17% on sound hulls, and lose on rotten ones.
+test "on each kind of inspected hull, old Quill clears 4% to 13% of the sums at risk" {
+  set_time_limit(120s)
+  var at_risk = [0; 4], profit = [0; 4]
+  for seed in u64(0)..60 {
+    game = played(seed, :careful)
+    for held in game.risks {
+      outcome = held.outcome else continue
+      passage = held.ship.passage
+      first_chance = (passage.due() + 1).round_up(calendar.days_per_week)
+      if outcome.voyage.news_day <= first_chance { continue }
+
+      like = Likeness.hull(outcome.hull)
+      rate = market.overdue_rate(game.sea, passage, like, held.policy.causes, first_chance)
+      sum = passage.value * held.signed_share / 100
+      at_risk[Int(outcome.hull)] += sum
+      profit[Int(outcome.hull)] += money.price(sum, rate) - outcome.player_pays()
+    }
+  }
+
+  for at, sum in at_risk { expect sum * 4 < profit[at] * 100 < sum * 13 }
+}
+
 test "a seed gives a ship the same voyage, whatever else the player does" {
   greedy = played(3, :greedy)
   shared = played(3, :trusting).risks.filter_map(one => {
