@@ -44,6 +44,21 @@ expect_text 'The Widow Harcourt repays you'
 expect_text 'Treaty recoveries'
 expect_text 'THE BOOKS ARE CLOSED'
 
+# Old Quill's busiest game: all 81 ships, 54 of them inspected, and each offered to him every week.
+awk 'BEGIN {
+  for (week = 0; week < 60; week++) {
+    for (n = 3 * week + 1; n <= 3 * week + 3 && n <= 81; n++) {
+      print "inspect " n "\nquote " n " 1\nsign " n " 1"
+    }
+    print "book"
+    for (n = 1; n <= 81; n++) print "pass " n
+    print "next"
+  }
+}' | "$PROGRAM" --seed 2 | tr '\n' ' ' > out
+for hull in sound fair worn rotten; do expect_text "He rates her hull as $hull."; done
+expect_text 'He rates her by her age'
+expect_text 'THE BOOKS ARE CLOSED'
+
 # A line of 20 MB, and then 100,000 short ones, don't stop the game.
 {
   head -c 20000000 /dev/zero | tr '\0' x
