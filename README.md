@@ -36,6 +36,11 @@ Three captains come each week. In game 7 you might begin by typing `inspect 1`, 
 Be wary of a captain who agrees too quickly, and try `worst` before you sign for one more ship
 that has to cross the Channel. There are 12 pence (d) to a shilling (s), and 20 shillings to a pound.
 
+Old Quill takes overdue ships off your hands, and the weekly list and `book` have his price. If you
+inspected her, he goes by what ships with her hull would have lost, among those that would still be
+missing. So a sound hull is usually cheaper, but not when she has no excuse for being late. If you
+didn't, he goes by her age, and her hull stays a secret until there's news of her.
+
 Your keep, from £250 to £10,000, is what you'll bear from any one storm. After `treaty 500` you pay
 the Widow Harcourt for each inspected ship that you sign, and `worst N SHARE` gives her price first.
 When one storm has cost you more than £500 on those ships together, she repays the rest. She pays
@@ -59,7 +64,9 @@ here, they stop short of what's typed and printed.
   Each line pays within a penny of its exact share, and you never pay more than you had at risk.
   Unless you quit or are ruined, the game doesn't end until every policy is settled.
 - **Passing on.** Only the name on your line changes. You then pay nothing for her, and her owner
-  is still paid in full. The price is never more than you had at risk.
+  is still paid in full. You pay that day's price, which is never more than you had at risk. It's
+  the market's rate for her real hull if you inspected her, and otherwise for her age. Working out
+  that rate, and that the weekly list, `book` and the receipt print the same price, are only tested.
 - **Treaties.** A ship is covered just if you had inspected her and a keep was in force when you
   signed, and she stays under that keep. After every move, for each storm and treaty, the Widow has
   repaid exactly its known cost above the keep. That cost is the storm's part of what you paid for
@@ -99,7 +106,9 @@ here, they stop short of what's typed and printed.
 - How storms move, that each has its own name, and that none is reported as over until it is.
 - The odds that you're shown and that captains go by. They're within a fifth of the real losses, over
   a whole season, for policies that name all four causes. One offer's can be further out (NOTES.md).
-- The market's rate for an overdue ship.
+- The market's rate for an overdue ship, and the hull that the receipt names. Over 1,000 games of a
+  player who inspects, old Quill's first price was 30% of the sum at risk for sound hulls, whose claims
+  came to 21%, and 59% for rotten ones, whose claims came to 52%. The tests replay 60 of them.
 - That a worse hull, a stormier season and crowding make the Widow dearer, and that she takes 5% to
   35% more than she pays back. Over 4,000 games of a player who inspects and haggles, she took 16%
   more for £1,000 a ship at a keep of £500, and 18% more for all that's open at a keep of £2,000. The
