@@ -47,48 +47,55 @@ When one storm has cost you more than £500 on those ships together, she repays 
 nothing for pirates, fire or leaks, and ships at another keep are another treaty.
 
 ## What's proved
-The proofs are about the game's moves and the figures behind its pages. Apart from the last item
-here, they stop short of what's typed and printed.
+The proofs are about the game's moves and the figures behind its pages. Apart from the secrets, they
+don't cover what's typed and printed. Nor do they rule out a crash: the ranges of numbers are checked
+as the game runs.
 
 - **Weather.** Every ship that you sign for sails the game's one sea, which never changes. Two ships
   have the same weather in their logs whenever they're in the same waters on the same day. Storm
-  damage only happens on a stormy day, and no ship loses more than she's worth. That no weather
-  but what's in her log harms or delays her is only tested.
+  damage only happens on a stormy day, and no ship loses more than she's worth. It's only tested that
+  the weather in her log is the only weather that harms or delays her.
 - **Haggling.** Other things being equal, a captain with a worse hull is at least as eager to take
-  any price. A price is agreed only if he says yes to it. That he's ever more eager is only tested.
-- **Signing.** The shares on a slip never exceed the whole, and those on a policy make exactly the
-  whole. Your policy has the causes that the captain offered, the lines that were on his slip and
-  the share that you signed for. The premium is the agreed rate on that share.
+  any price. That he's sometimes more eager is only tested. A price is agreed only if he says yes.
+- **Signing.** The shares of a risk never exceed the whole, and make exactly the whole once she's
+  insured. Your policy has the causes that the captain offered, the shares that others had already
+  taken and the share that you signed for. The premium is the agreed rate on that share.
 - **Claims.** A policy is settled once, on the day that news of her comes. Its payments add up
   exactly to the losses in her log whose causes it names, so nothing is paid for any other cause.
-  Each line pays within a penny of its exact share, and you never pay more than you had at risk.
+  Each insurer pays within a penny of their exact share, and you never pay more than you had at risk.
   Unless you quit or are ruined, the game doesn't end until every policy is settled.
-- **Passing on.** Only the name on your line changes. You then pay nothing for her, and her owner
-  is still paid in full. You pay that day's price, which is never more than you had at risk. It's
-  the market's rate for her real hull if you inspected her, and otherwise for her age. Working out
-  that rate, and that the weekly list, `book` and the receipt print the same price, are only tested.
-- **Treaties.** A ship is covered just if you had inspected her and a keep was in force when you
-  signed, and she stays under that keep. After every move, for each storm and treaty, the Widow has
-  repaid exactly its known cost above the keep. That cost is the storm's part of what you paid for
-  the treaty's ships, so nothing comes back for another cause or ship.
+- **Passing on.** Old Quill's name replaces yours, and the rest of the policy stays. You then pay
+  nothing for her, and her owner is still paid in full. You pay that day's price, which is never more
+  than you had at risk. It's his rate for her real hull if you inspected her, and otherwise for her
+  age. How he works out that rate is only tested, and so is that the weekly list, `book` and the
+  receipt print the same price.
+- **Treaties.** A ship is covered if, when you signed, you had inspected her and a keep was in force,
+  and not otherwise. She stays under that keep. For each storm and treaty, the Widow has always repaid
+  exactly the storm's known cost above the keep. That cost is the storm's part of the claims that you
+  paid on the treaty's ships, so nothing comes back for another cause or ship.
 - **The Widow's price.** It's never more than the sum at risk on the ship, and paying it never puts
-  you in debt. With all else the same, a larger sum at risk is never cheaper. That it's a fair
-  estimate, and that it ignores the agreed rate, are only tested.
+  you in debt. With all else the same, her formula never asks less for a larger sum. It's only tested
+  that the formula is given your real share, that it's a fair estimate, and that the agreed rate makes
+  no difference.
 - **Moves.** An inspection, quote, signature or pass goes through whenever the rules allow it, and
   touches no other ship. If it's refused, nothing changes.
 - **The ledger.** Each fee, premium, price, claim and repayment is entered once, for the right amount
   and on the day that it's paid. No entry is ever changed.
-- **The accounts.** From any first day, each cash heading has just its own entries, and together
-  with what's brought forward they come to your purse. For any list of ships, the arrivals, wrecks,
-  claims and exposure are counted rightly, including ships that were passed on. Choosing the month's
-  first day and each lane's ships is only tested.
-- **Secrets.** The text of one offer, of a receipt for signing or passing, and of `log` doesn't
-  depend on an uninspected hull or on a fate that there's no news of. Nor does a ship's exposure,
-  her price to pass, whether she's overdue, the Widow's price, or the list of ships and sums that
-  `worst` works from. The code for those last two is never given the sea. The pages that list
-  several ships, and the refusals, are only tested for this. The compiler keeps those secrets
-  private to src/offer.stet and src/risk.stet, and package.stet limits who may call the functions
-  that give them away.
+- **The accounts.** Each sum is under the right heading, and with what's brought forward they come to
+  your purse. Arrivals, wrecks, claims and exposure are counted rightly, including for ships that were
+  passed on. It's only tested that the accounts start on the first of the month, and that each ship is
+  counted under her own lane.
+- **Secrets.** A hull that you haven't inspected, and a fate that there's no news of, make no
+  difference to how an offer is described, to a receipt for signing or passing, or to `log`. Nor do
+  they change your sum at risk, whether she's overdue, old Quill's or the Widow's price, or the sums
+  that `worst` adds up. The proofs leave out three things:
+  - How an offer is made up. Her age, and a request for cover against leaks, do hint at her hull.
+  - The weather to come. The code for `worst` and the Widow's price is never given it. The code for
+    old Quill's price is, and it's only tested that he doesn't use it.
+  - The refusals, and the pages that list several ships, which are only tested.
+
+  The compiler keeps hulls and fates private to src/offer.stet and src/risk.stet, and package.stet
+  limits who may call the functions that give them away.
 
 ## What's only tested
 - That a typed line makes the right move, and that the pages print the right figures. In whole games
@@ -115,5 +122,3 @@ here, they stop short of what's typed and printed.
   tests replay 400 of each. She takes far more from a player who is usually ruined (NOTES.md).
 - The balance: careful play mostly gains, blind trust mostly loses, and large shares risk ruin.
 - The wording and layout of the pages.
-
-The ranges of numbers are checked at run time. A proof says nothing of a call that such a check stops.
