@@ -48,3 +48,37 @@ I found two bugs, both in estimates. I found no lost penny, wrong payment or pan
 - The odds for a rotten hull that's insured only against storms can be a little further out than
   NOTES.md's two fifths. To Smyrna on 2 July they're 18.9%, and the real loss is 12.9%. Policies that
   don't name leaks are shown about 22% too high before an inspection, so a player may refuse good ones.
+
+## 8 January 2027, a second review, of ac553d9
+I looked where the review above didn't, and found one more bug, again in an estimate. I found no wrong
+payment, wrong page or panic. The code hasn't changed, so the two bugs above are still open.
+
+### What I tried
+- 2,000 whole games through the built program, with 92,126 ships settled and 298 ruins, comparing the
+  pages with each other. The chart agreed with the weekly report, `book` and the logs, and no storm
+  came back after it had blown itself out. The days late, the "same storm" lines, `treaty` with up to
+  four keeps, and the closing page's totals and worst storm all agreed with the news.
+- The Widow's takings by lane and season, for stakes well under the keep, and at a keep of £10,000.
+- 86,609 of old Quill's prices against the claims that followed. He gains on every lane, for every
+  set of causes and at every level of price.
+- A real terminal, Ctrl-D, replaying an unseeded game by its number, a line of 100 MB, a last line with
+  no line break, a folder as input, a full disk, README.md's example and the ticket's five prices.
+
+### Bugs
+**1. The Widow loses money on a player whose stakes are well under the keep.**
+- Input: in games 10,001 to 50,000, type `treaty 1000`. Each week, inspect the first two ships. Quote
+  1.35 times the loss shown for that hull, or 1.1 times if that's refused, and sign for the largest
+  share that puts at most £300 at risk. Never pass a ship, and type `next` until the game ends.
+- Right: NOTES.md says that she takes 5% to 35% more than she pays back, from a player who asks at
+  least a hull's loss and buys cover whatever the weather. This player does both.
+- Seen: she took £477,506 and repaid £529,932, so she took 10% less (standard error 2.1). With £200 a
+  ship at a keep of £500, she took only 0.9% more (standard error 1.2). The error is in the player's
+  favour, and is a few pounds a game at most.
+
+### Known gaps, for the owner to decide
+- Cover is almost worthless to a player who passes on overdue ships, since every wreck is overdue
+  first and a pass brings no refund. I played as above in games 10,001 to 12,000, with £500 a ship at a
+  keep of £250, signing in July and August only. The Widow took £818,800. She repaid £760,448 if I
+  never passed, and £6,930 if I passed whenever I could. NOTES.md says that there's no refund, but its
+  5% to 35% makes no exception for this, and neither `help` nor `pass` says that the cover is given up.
+- `treaty +500` sets a keep of £500, though NOTES.md says that a keep is plain digits. It does no harm.
