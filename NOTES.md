@@ -1,11 +1,7 @@
 # Notes
 
 ## Open questions
-- The ticket has old Quill price an overdue ship by her hull, and name it in his receipt. For a ship
-  that I haven't inspected, that would break rule 9, which the ticket doesn't mention: the weekly list
-  would give her hull away for nothing. So he goes by her hull only if I inspected her, as in all five
-  cases. Otherwise he goes by her age, and still overcharges for a sound hull. Should rule 9 have an
-  exception for overdue ships?
+None.
 
 ## Rules that must always hold
 1. Ships in the same waters on the same day meet the same weather.
@@ -18,7 +14,8 @@
 8. My policy has the causes that the captain offered and the share that I signed for, and a claim is
    never more than I was told was at risk.
 9. Until there's news of a ship, nothing that I'm shown depends on her fate, or on a hull that I
-   haven't inspected. Only her age, her causes and her captain's replies hint at the hull.
+   haven't inspected. Only her age, her causes and her captain's replies hint at the hull. An
+   overdue ship is no exception.
 10. For each storm and treaty, the Widow has repaid exactly its known cost above my keep, once, and
     never anything for another cause or ship.
 11. Every penny to or from the Widow is in the accounts once, and a treaty changes nothing that an
@@ -26,6 +23,7 @@
 12. Neither `worst` nor the Widow's price gives away a fate, an uninspected hull or the weather to
     come.
 13. `pass` costs exactly the price that I was shown that day, and never more than I had at risk.
+14. Every seed keeps its ships, hulls, causes, replies, weather and fates.
 
 ## Other rules
 - A game lasts from July to December, or until the player retires or is ruined.
@@ -75,10 +73,10 @@
   been agreed.
 
 ### Treaties
-- A keep is in whole pounds from 250 to 10,000, typed as plain digits. Setting it, and `treaty off`,
-  are free. It covers the inspected ships that are signed from then on, and each stays under the keep
-  that she was signed at. Ships at the same keep make one treaty, even with a break between them, and
-  each treaty is counted alone.
+- A keep is in whole pounds from 250 to 10,000, typed as digits, with or without a plus sign. Setting
+  it, and `treaty off`, are free. It covers the inspected ships that are signed from then on, and each
+  stays under the keep that she was signed at. Ships at the same keep make one treaty, even with a
+  break between them, and each treaty is counted alone.
 - The Widow is paid at signing, which is refused if the purse and the premium together can't meet her
   price. While a keep is in force, `worst N SHARE` and the receipt give that price, or say why the
   ship isn't covered.
@@ -88,7 +86,7 @@
   cheaper, and it never exceeds the sum at risk. It's nothing while all that's at risk in the treaty
   is within the keep.
 - Over many games she takes 5% to 35% more than she pays back, from a player who asks at least a
-  hull's loss and buys cover whatever the weather. She refunds nothing at ruin.
+  hull's loss, buys cover whatever the weather and passes no covered ship. She refunds nothing at ruin.
 - A storm's cost on a ship is the part of the player's payment that the news blames on it, edge
   included. She repays what its costs on a treaty's ships come to above the keep, on each claim's
   day, before ruin is judged, and also after `retire`. The news names the storm and the sum.

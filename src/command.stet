@@ -104,6 +104,7 @@ expect parse(" ") is none
 expect parse("w") == :worst and parse("worst 3 20%") == :worst_if_signed(3, 20)
 expect parse(each("worst 3", "worst 3 4 5")) fails :usage(:worst)
 expect parse("t 250") == :set_keep(250) and parse("Treaty OFF") == :set_keep(none)
+expect parse("treaty +500") == :set_keep(500)
 expect parse("treaty") == :treaties
 expect parse("treaty 500 off") fails :usage(:treaty)
 expect parse("quit") == :quit

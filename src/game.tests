@@ -1,4 +1,7 @@
+import codec
+import sha256
 import ./money { Percent, pounds }
+import ./lanes
 
 // Returns this game with some of its parts replaced, for other modules' tests.
 pub fn with_parts(game: Game, sea: Sea, offers: [Offer], risks: [Risk]) -> Game {
@@ -265,4 +268,38 @@ test "word of a ship that's wrecked on 2 November, when she's due, comes by the 
   due = salamander.ship.passage.due()
   expect voyage.is_lost and voyage.log.last()?.day == due and calendar.text(due) == "2 Nov"
   expect calendar.text(voyage.news_day) == "20 Nov"
+}
+
+// Returns every offer of the season, to a player who signs nothing.
+pub fn season_of_offers(take game: Game) -> List<Offer> {
+  var seen = List<Offer>()
+  while game.ending() is none {
+    seen += game.offers
+    game.pass_day()
+  }
+
+  seen
+}
+
+// Players note down a game's number to play it again, so the digest mustn't change.
+test "a seed keeps its ships, hulls, causes, replies, weather and fates" {
+  var record = ""
+  for seed in u64(0)..20 {
+    game = Game(seed)
+    for day in 0..365 {
+      for waters in lanes.Waters.all { record.add("{game.sea.weather(day, waters)}") }
+    }
+
+    for offered in season_of_offers(game) {
+      ship = offered.ship
+      record.add("{ship.number} {ship.name} {ship.age} {ship.passage}")
+      record.add("{offered.slip.causes} {offered.slip.lines} {offered.set_sail(game.sea)}")
+      for tenths in 10..600 by 20 {
+        var asked = copy offered
+        record.add(asked.hear(Percent.units(tenths)).name)
+      }
+    }
+  }
+
+  expect codec.hex(sha256.sha256(record))[..16] == "5ac5e67bcf782e53"
 }
