@@ -13,9 +13,9 @@ pub fn with_secrets(offer: Offer, hull: Hull) -> Offer {
   }
 }
 
-fn offers() -> List<Offer> {
+fn offers(count: Size = 1000) -> List<Offer> {
   var rng = random.new(1)
-  List.filled_by(1000, number => draw(number, "Amity", number % 180, edit rng))
+  List.filled_by(count, number => draw(number, "Amity", number % 180, edit rng))
 }
 
 test "a captain's answer depends on how near the price is to his limit" {
@@ -69,4 +69,40 @@ test "only an inspection shows her hull" {
   expect offer.inspected_hull() is none
   offer.inspect()
   expect offer.inspected_hull() == offer.hull
+}
+
+type AgeGroup = young | middling | elderly
+
+table age_group(years: Int) -> AgeGroup {
+  2..=6  => :young
+  7..=14 => :middling
+  else   => :elderly
+}
+
+test "for each age and set of causes, the odds average what an inspection would show" {
+  groups = offers(150_000).group_by(offer => (age_group(offer.ship.age), offer.slip.causes))
+  expect groups.size == 3 * 8
+  for _, alike in groups {
+    shown = alike.sum(offer => offer.usual_cost().units)
+    found = alike.sum(offer => offer.cost_with(offer.hull).units)
+    expect (shown - found).abs() * 100 <= found * 4
+  }
+}
+
+test "for each age, with leaks named or not, the odds are within 15% of the real losses" {
+  set_time_limit(120s)
+  var rng = random.new(2)
+  seas = List.filled_by(997, _ => Sea(edit rng))
+  groups =
+    offers(100_000).group_by(offer => (age_group(offer.ship.age), offer.slip.causes.has(:leak)))
+  expect groups.size == 3 * 2
+  for _, alike in groups {
+    shown = alike.sum(offer => offer.usual_cost().units)
+    lost = alike.sum(offer => {
+      (_, sailed) = offer.set_sail(seas[offer.ship.number % seas.size])
+      policy.covered_loss(offer.slip.causes, sailed.losses()) * 1000 / offer.ship.passage.value
+    })
+
+    expect (shown - lost).abs() * 100 <= lost * 15
+  }
 }
