@@ -24,6 +24,8 @@ None.
     come.
 13. `pass` costs exactly the price that I was shown that day, and never more than I had at risk.
 14. Every seed keeps its ships, hulls, causes, replies, weather and fates.
+15. Over many seasons, the odds on offers average within 15% of the real losses, for young, middling
+    and old ships, both with leaks named and without.
 
 ## Other rules
 - A game lasts from July to December, or until the player retires or is ruined.
@@ -37,6 +39,8 @@ None.
 - The loss that's shown for a ship is a rough estimate for her season, lane and named causes, and can
   be two fifths too high for a rotten hull that's insured only against storms. It takes no account
   of the storms that are on the chart, and nor does her captain.
+- Before an inspection, it's the average of what one would show, among ships of her age whose captains
+  ask for her causes.
 - A price that a captain has accepted can't be changed, but the player needn't sign. The player signs
   for a ship once at most. Captains leave at the end of the week.
 - A rate goes from 0.1% to 100% in tenths, and a share from 1% to 100% in whole numbers. A premium,

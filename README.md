@@ -111,8 +111,10 @@ as the game runs.
 - When captains come and go, that each ship has her own number, that you get two inspections a week,
   and that the game ends when it should.
 - How storms move, that each has its own name, and that none is reported as over until it is.
-- The odds that you're shown and that captains go by. They're within a fifth of the real losses, over
-  a whole season, for policies that name all four causes. One offer's can be further out (NOTES.md).
+- The odds. Over many seasons, those on offers average within 15% of the real losses, for young,
+  middling and old ships, with leaks named or not. Those that an inspection shows, and that captains go
+  by, are within a fifth for policies that name all four causes. One ship's can be further out
+  (NOTES.md).
 - The market's rate for an overdue ship, and the hull that the receipt names. Over 1,000 games of a
   player who inspects, old Quill's first price was 30% of the sum at risk for sound hulls, whose claims
   came to 21%, and 59% for rotten ones, whose claims came to 52%. The tests replay 60 of them.

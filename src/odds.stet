@@ -52,6 +52,19 @@ pub fn hulls_at_age(years: Int) -> [Int; 4] {
   }
 }
 
-pub fn Hazards.average_cost(self, years: Int) -> Int {
-  Hull.all.sum(hull => hulls_at_age(years)[Int(hull)] * @cost(hull)) / 100
+// A captain who has been at the pumps is likelier to ask for cover against a leak.
+pub fn chance_of_naming_leaks(hull: Hull) -> F64 { 0.2 + 0.15 * F64(Int(hull)) }
+
+// Returns the average cost among ships of this age whose captains ask for these causes.
+pub fn Hazards.average_cost(self, years: Int, causes: [Cause]) -> Int {
+  var ships = 0.0, total = 0.0
+  for hull in Hull.all {
+    naming = chance_of_naming_leaks(hull)
+    asking_the_same = if causes.has(:leak) { naming } else { 1.0 - naming }
+    alike = F64(hulls_at_age(years)[Int(hull)]) * asking_the_same
+    ships += alike
+    total += alike * F64(@cost(hull))
+  }
+
+  (total / ships).round().to_int() else panic("some captains name leaks, and some don't")
 }

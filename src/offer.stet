@@ -86,8 +86,10 @@ pub spec fn Offer.would_reply(self, rate: Rate, reply: Reply) -> Bool {
 
 fn Offer.hazards(self) -> Hazards { odds.hazards(@ship.passage, @slip.causes) }
 
-// Returns the expected claims for an average ship of her age.
-pub fn Offer.usual_cost(self) -> Percent { Percent.units(@hazards().average_cost(@ship.age)) }
+// Returns the expected claims for an average ship of her age whose captain asks for her causes.
+pub fn Offer.usual_cost(self) -> Percent {
+  Percent.units(@hazards().average_cost(@ship.age, @slip.causes))
+}
 
 // Returns the expected claims for a ship like her that has this hull.
 pub fn Offer.cost_with(self, hull: Hull) -> Percent { Percent.units(@hazards().cost(hull)) }
@@ -165,12 +167,11 @@ fn draw_hull(age: Int, edit rng: random.Rng) -> Hull {
   Hull.all[rng.weighted(weights) else panic("the weights are positive")]
 }
 
-// A captain who has been at the pumps is likelier to ask for cover against a leak.
 fn draw_causes(hull: Hull, edit rng: random.Rng) -> List<Cause> {
   var causes: List<Cause> = [:storm]
   if rng.chance(0.6) { causes.push(:pirates) }
   if rng.chance(0.6) { causes.push(:fire) }
-  if rng.chance(0.2 + 0.15 * F64(Int(hull))) { causes.push(:leak) }
+  if rng.chance(odds.chance_of_naming_leaks(hull)) { causes.push(:leak) }
   causes
 }
 

@@ -3,7 +3,7 @@ import ./staged { flat }
 
 test "an offer shows the usual loss for her age, until an inspection shows her own" {
   var state = Game(7)
-  expect flat(offers(state)).contains("Ships of her age, 18 years, lose 7.4% on this voyage.")
+  expect flat(offers(state)).contains("Ships of her age, 18 years, lose 6.6% on this voyage.")
   expect flat(inspection(state.inspect(1)))
     .ends_with("She's worn, and such hulls lose 6.9% on this voyage.")
   expect flat(offers(state)).contains("35%. Her hull is worn, and such hulls lose 6.9%. No. 2")
