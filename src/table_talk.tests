@@ -43,3 +43,5 @@ test "Captain Abbot goes by his own hull, and not by the odds that are shown" {
   expect flat(reply(offer, 9.5, answer))
     .starts_with("Captain Abbot calls 9.5% robbery, walks to the door, comes back and agrees.")
 }
+
+expect flat(help()).contains("Passing a ship gives up the Widow's cover on her, with no refund.")

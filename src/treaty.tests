@@ -232,3 +232,39 @@ test "book and log show a ship's keep" {
   expect playing.enter("log 2")
     .contains("Harcourt {money.text(playing.paid_for(2))} to cover her, at a keep of £500.")
 }
+
+const five_weeks = "next, next, next, next, next"
+
+test "I'm warned that passing a ship gives up her cover, and the receipt says that it has" {
+  var playing = Session(28)
+  _ = playing.enter("treaty 250, inspect 2, inspect 3, quote 2 1, sign 2 15, quote 3 1, sign 3 15")
+  warning = "Passing gives up the Widow's cover on No. 2."
+  expect playing.enter(five_weeks).count(warning) == 1 and playing.enter("book").ends_with(warning)
+  expect playing.enter("pass 2")
+    .ends_with("The Widow's cover on her ends, with no refund. He rates her hull as worn.")
+  expect not playing.enter("book").contains("Widow")
+  expect playing.enter("next").contains("Passing gives up the Widow's cover on No. 3.")
+
+  page = playing.enter("retire")
+  expect page.contains(repays("24 Aug", "£230", "Swithin", "£250")) and page.count("repays") == 1
+}
+
+test "the warning names every covered ship that's overdue, and she pays if I keep them" {
+  var playing = Session(28)
+  _ = playing.enter("treaty 250, inspect 2, inspect 3, quote 2 1, quote 3 1")
+  _ = playing.enter("{each("sign 2 15, sign 3 15", "sign 3 15, sign 2 15")}, {five_weeks}")
+  expect playing.enter("next").contains("Passing gives up the Widow's cover on Nos. 2 and 3.")
+
+  page = playing.enter("retire")
+  expect page.contains(repays("13 Aug", "£350", "Swithin", "£250"))
+  expect page.contains(repays("24 Aug", "£480", "Swithin", "£250"))
+}
+
+test "there's no warning for an overdue ship that's in no treaty" {
+  var playing = Session(28)
+  _ = playing.enter("treaty 250, inspect 2, quote 2 1, sign 2 15, treaty off")
+  _ = playing.enter("inspect 3, quote 3 1, sign 3 15, {five_weeks}")
+  expect playing.enter("next").contains("Passing gives up the Widow's cover on No. 2.")
+  receipt = playing.enter("pass 3")
+  expect receipt.starts_with("Old Quill counts") and not receipt.contains("Widow")
+}
