@@ -51,6 +51,10 @@ fn Deal.at_risk(self, day: Day) -> Int {
   if @is_passed or @voyage.news_day <= day { 0 } else { @offer.ship.passage.value * @share / 100 }
 }
 
+fn Deal.can_be_passed(self, day: Day) -> Bool {
+  not @is_passed and @offer.ship.passage.due() < day < @voyage.news_day
+}
+
 // Returns the terms as the player should have read them before signing.
 fn Deal.terms(self) -> Text {
   passage = @offer.ship.passage
@@ -90,6 +94,7 @@ pub fn Clerk.type_line(edit self, edit playing: Session, line: Str) -> Text {
   if line == "book" { @check_book(page, playing.game.today) }
   if line == "treaty" { @check_treaties(flat(page), playing.game.today) }
 
+  @check_warning(flat(page), playing.game.today)
   @check_game(playing.game)
   for day in before.today..=playing.game.today {
     @check_page(flat(page.replace("#", "")), day)
@@ -164,6 +169,8 @@ fn Clerk.note_move(edit self, before: Game, words: [Str], answer: Str) {
         else panic("she was signed for")
       expect day > deal.offer.ship.passage.due() and 0 < amount <= deal.at_risk(day)
       expect answer.contains("your {money.text(amount)} twice")
+      expect answer.contains("The Widow's cover on her ends, with no refund. He rates her")
+        == (deal.keep is not none)
       expect flat(answer).ends_with(
         if @inspected.has(number(ship)) {
           "He rates her hull as {deal.offer.set_sail(before.sea).0.name}."
@@ -246,6 +253,20 @@ fn Clerk.check_treaties(self, page: Str, day: Day) {
   }
 }
 
+const warning = "Passing gives up the Widow's cover on"
+
+// Any page that lists old Quill's prices names just the covered ships among them, and no other page
+// has the warning.
+fn Clerk.check_warning(self, page: Str, day: Day) {
+  covered = @deals.filter(deal => deal.keep is not none and deal.can_be_passed(day))
+  if page.cut_text("\"pass\" costs").1 is some(listed) and not covered.is_empty() {
+    numbers = prose.ship_numbers(covered.map(deal => deal.offer.ship.number))
+    expect listed.contains("{warning} {numbers}.") and page.count(warning) == 1
+  } else {
+    expect not page.contains(warning)
+  }
+}
+
 fn ship_rows(page: Str) -> List<Text> {
   page.lines().map(flat).filter(row => row.words().first()?.to_int() is not none)
 }
@@ -253,8 +274,8 @@ fn ship_rows(page: Str) -> List<Text> {
 // The book has every ship at sea, and then those that could be passed on.
 fn Clerk.check_book(self, page: Str, day: Day) {
   at_sea = @deals.filter(deal => deal.voyage.news_day > day)
-  late = at_sea.filter(deal => not deal.is_passed and day > deal.offer.ship.passage.due())
-  rows = ship_rows(page)
+  late = at_sea.filter(deal => deal.can_be_passed(day))
+  rows = ship_rows(page.cut_text(warning).0)
   expect rows.size == at_sea.size + late.size
   for at, deal in at_sea + late {
     expect rows[at].starts_with("{deal.offer.ship.number} {deal.offer.ship.name} ")
