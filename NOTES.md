@@ -26,6 +26,7 @@ None.
 14. Every seed keeps its ships, hulls, causes, replies, weather and fates.
 15. Over many seasons, the odds on offers average within 15% of the real losses, for young, middling
     and old ships, both with leaks named and without.
+16. Wherever a covered ship is listed with old Quill's price, I'm told that passing gives up her cover.
 
 ## Other rules
 - A game lasts from July to December, or until the player retires or is ruined.
@@ -55,7 +56,8 @@ None.
   inspected, those are ships with her hull, whatever her age, and otherwise they're ships of her age.
   A sound hull can be the dearer, since she has fewer excuses for being late.
 - The receipt for `pass` ends with what he went by: "He rates her hull as sound.", or "He rates her by
-  her age, since you haven't inspected her."
+  her age, since you haven't inspected her." For a ship in a treaty, even one whose cover cost nothing,
+  "The Widow's cover on her ends, with no refund." comes just before that.
 - Exposure is the most that the player could have to pay. A ship that was passed on adds none, but
   still counts as at sea, and as an arrival or a wreck.
 - The player may sign for more than the purse holds, but can't inspect or pass on credit. A claim is

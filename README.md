@@ -46,6 +46,9 @@ the Widow Harcourt for each inspected ship that you sign, and `worst N SHARE` gi
 When one storm has cost you more than £500 on those ships together, she repays the rest. She pays
 nothing for pirates, fire or leaks, and ships at another keep are another treaty.
 
+**Passing a ship gives up the Widow's cover on her, with no refund.** So you may pay old Quill for a
+loss that the Widow would have repaid. The overdue list names the ships that this applies to.
+
 ## What's proved
 The proofs are about the game's moves and the figures behind its pages. Apart from the secrets, they
 don't cover what's typed and printed. Nor do they rule out a crash: the ranges of numbers are checked
@@ -101,7 +104,7 @@ as the game runs.
 - That a typed line makes the right move, and that the pages print the right figures. In whole games
   of generated commands, a second set of books is worked out from the offers, and compared with the
   policies, the ledger, the book, the treaties, the claims and repayments in the news and every row
-  of the printed accounts.
+  of the printed accounts. So are the warnings that passing gives up cover.
 - That `worst` has the right gatherings, order and marks, against a plain list of every gathering.
 - That the offers, the book, the chart, `worst`, `treaty`, the weekly report, the accounts and the
   refusals are the same in games that differ only in uninspected hulls, unheard fates and the

@@ -157,6 +157,13 @@ pub fn book(game: Game) -> Text {
   prose.columns(rows, "rlllrlrr") + overdue(game)
 }
 
+// This is empty if none of the ships is in a treaty.
+fn cover_warning(late: [Risk]) -> Text {
+  covered = late.filter(risk => risk.cover is not none).map(risk => risk.ship.number)
+  if covered.is_empty() { return "" }
+  paragraph("Passing gives up the Widow's cover on {prose.ship_numbers(covered)}.")
+}
+
 // Lists the overdue ships that could be passed on, with their prices.
 pub fn overdue(game: Game) -> Text {
   late = game.risks.filter(risk => risk.is_overdue(game.today) and risk.passed_for is none)
@@ -174,7 +181,7 @@ pub fn overdue(game: Game) -> Text {
     ])
   }
 
-  "\n" + prose.columns(rows, "rllrrr")
+  "\n" + prose.columns(rows, "rllrrr") + cover_warning(late)
 }
 
 fn treaty_page(game: Game, keep: Keep) -> Text {

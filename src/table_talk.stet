@@ -33,7 +33,8 @@ pub fn help() -> Text {
       + "make a living, ask more than such a hull loses.\n\n"
       + "Your keep is what you'll bear from any one storm, from £250 to £10,000. While it's in force, "
       + "you pay the Widow Harcourt for each inspected ship that you sign, and she repays what a storm "
-      + "costs you above the keep, on all the ships at that keep. \"worst N SHARE\" gives her price."
+      + "costs you above the keep, on all the ships at that keep. \"worst N SHARE\" gives her price. "
+      + "Passing a ship gives up the Widow's cover on her, with no refund."
   )
 }
 
@@ -163,6 +164,7 @@ pub fn signature(risk: Risk, keep: Keep?) -> Text {
 
 pub fn passing(risk: Risk) -> Text {
   price = risk.passed_for else panic("she was just passed on")
+  cover = if risk.cover is none { "" } else { "The Widow's cover on her ends, with no refund. " }
   rating = if risk.inspected_hull is some(hull) {
     "He rates her hull as {hull.name}."
   } else {
@@ -171,7 +173,7 @@ pub fn passing(risk: Risk) -> Text {
 
   paragraph(
     "Old Quill counts your {money.text(price)} twice, and writes his name over yours. The "
-      + "{risk.ship.name} is his worry now. {rating}"
+      + "{risk.ship.name} is his worry now. {cover}{rating}"
   )
 }
 
