@@ -166,3 +166,16 @@ test "the same ships are priced by their ages if they weren't inspected" {
   rating = "He rates her by her age, since you haven't inspected her."
   expect money.text(playing.pass_on(date, number, rating)) == price
 }
+
+test "a very late ship's price is still close to his rule's" {
+  (seed, signed_on, number, date, low, high) = each(
+    (280, "29 Jul", 13, "23 Sep", 43, 110),
+    (1188, "16 Dec", 75, "20 Jan", 72, 170),
+    (1109, "22 Jul", 11, "7 Oct", 620, 680),
+  )
+
+  var playing = Session(u64(seed))
+  _ = playing.wait_until(signed_on)
+  playing.take_inspected(number, 20)
+  expect pounds(low) <= price_listed(playing.wait_until(date), "{number}") <= pounds(high)
+}
