@@ -1,5 +1,6 @@
 import random
 import ./clerk { price_listed }
+import ./lanes { Lane }
 import ./money { pounds }
 import ./sea { Storm, Weather }
 import ./session { Session }
@@ -77,6 +78,54 @@ test "he asks a tenth more than missing ships with her hull have lost, and 6% be
 
   asked = overdue_rate(sea, to_lisbon, :hull(hull), causes, today)
   expect (asked.units - (lost * 1100 / insured + 60)).abs() <= 25
+}
+
+// The ships that are still missing on one day, and what they've lost to the named causes by then.
+data Tally { missing: Int = 0, lost: Int = 0 }
+
+test "on every day that one in a thousand like her would be missing, he asks what his rule gives" {
+  set_time_limit(120s)
+  var rng = random.new(each(0..30))
+  sea = Sea(edit rng)
+  passage = Passage { lane: Lane.all[rng.below(6)], value: 100_000, sails: rng.between(1, 183) }
+  like: Likeness = if rng.chance(0.3) {
+    :age(rng.between(2, 22))
+  } else {
+    :hull(Hull.all[rng.below(4)])
+  }
+
+  causes = Cause.all.filter(_ => rng.chance(0.6))
+
+  ships = 100_000
+  weights = Hull.all.map(hull => F64(like.share_with(hull)))
+  var tallies = Map<Day, Tally>()
+  for _ in 0..ships {
+    hull = Hull.all[rng.weighted(weights) else panic("she has some hull")]
+    sailed = voyage.sail(sea, passage, hull, rng.next())
+    var lost = 0
+    for day in passage.sails..sailed.news_day {
+      if sailed.log.get(day - passage.sails)?.loss is some(loss) and causes.has(loss.cause) {
+        lost += loss.amount
+      }
+
+      if day <= passage.due() { continue }
+      edit tally = tallies.get_or_insert(day, Tally {})
+      tally.missing += 1
+      tally.lost += lost
+    }
+  }
+
+  tallies.retain((_, tally) => tally.missing * 1000 >= ships)
+  expect tallies.size > 7
+  for day, tally in tallies {
+    by_rule = tally.lost * 1100 / (tally.missing * passage.value) + 60
+
+    // This allows for rounding, and for three times the most that the tally's standard error can
+    // be.
+    allowed = 2 + 3 * 550 / tally.missing.isqrt()
+    expect (overdue_rate(sea, passage, like, causes, day).units - min(by_rule, 1000)).abs()
+      <= allowed
+  }
 }
 
 fn Session.take_unseen(edit self, number: Int, share: Int) {
