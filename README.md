@@ -41,6 +41,11 @@ inspected her, he goes by what ships with her hull would have lost, among those 
 missing. So a sound hull is usually cheaper, but not when she has no excuse for being late. If you
 didn't, he goes by her age, and her hull stays a secret until there's news of her.
 
+He asks a tenth more than those ships would have lost, and 6% of your sum at risk besides. When she's
+so late that fewer than one in a thousand like her would be missing, he keeps to the same rule, however
+few they are. Its only limit is on the price, which is never under 6% of your sum at risk or over the
+whole of it. The price can fall once word of a wreck should have come, and hasn't.
+
 Your keep, from £250 to £10,000, is what you'll bear from any one storm. After `treaty 500` you pay
 the Widow Harcourt for each inspected ship that you sign, and `worst N SHARE` gives her price first.
 When one storm has cost you more than £500 on those ships together, she repays the rest. She pays

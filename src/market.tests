@@ -51,9 +51,12 @@ test "the market can't foresee tomorrow's storm" {
     == overdue_rate(tempest_in_biscay(), to_lisbon, like, [:storm], 19)
 }
 
-test "there's a price even if no ship like her would be so late" {
+// With no storm and no calm, what keeps a ship so late is a heavy loss to some other cause.
+test "he keeps to his rule even if hardly any ship like her would be so late" {
   like = each(likenesses)
-  expect overdue_rate(Sea.fair(), to_lisbon, like, [:storm], 300) == 61
+  day = each(35, 36, 37, 60, 300)
+  expect overdue_rate(Sea.fair(), to_lisbon, like, [:storm], day) == 6
+  expect overdue_rate(Sea.fair(), to_lisbon, like, Cause.all, day) == 100
 }
 
 test "he asks a tenth more than missing ships with her hull have lost, and 6% besides" {
@@ -204,10 +207,10 @@ test "a ship in a treaty is priced by her hull, and then adds nothing to the Wid
 // Pricing these by their hulls would tell the player what only an inspection should.
 test "the same ships are priced by their ages if they weren't inspected" {
   (seed, number, date, price) = each(
-    (6, 3, "12 Aug", "£437 10s"),
-    (2, 1, "12 Aug", "£137 16s"),
-    (5, 2, "12 Aug", "£295 12s 7d"),
-    (31, 3, "5 Aug", "£297 12s"),
+    (6, 3, "12 Aug", "£429 16s"),
+    (2, 1, "12 Aug", "£135 4s"),
+    (5, 2, "12 Aug", "£290 9s 2d"),
+    (31, 3, "5 Aug", "£269 4s"),
   )
 
   var playing = Session(u64(seed))

@@ -156,8 +156,8 @@ test "a ship that's passed on adds no cost, and brings no refund" {
   _ = playing.enter("inspect 2, inspect 3, treaty 250, quote 2 3, sign 2 15, quote 3 3, sign 3 15")
   _ = playing.enter("next, next, next, next, next")
   purse = playing.game.ledger.purse()
-  expect playing.enter("pass 2").contains("your £498 twice")
-  expect playing.game.ledger.purse() == purse - pounds(498)
+  expect playing.enter("pass 2").contains("your £488 8s twice")
+  expect playing.game.ledger.purse() == purse - (pounds(488) + 8 * 12)
 
   page = playing.enter("retire")
   expect page.contains(repays("24 Aug", "£230", "Swithin", "£250")) and page.count("repays") == 1

@@ -17,6 +17,8 @@ pub table Hull | frailty: Int | leaks: Int | pace: F64 {
 }
 
 pub const fire_chance = 0.0005
+const fire_is_fatal = 0.5
+const leak_is_fatal = 0.6
 
 // The chances on each day, for a hull of ordinary frailty.
 pub data Effect { wreck: F64 = 0.0, damage: F64 = 0.0, headway: F64 }
@@ -27,6 +29,12 @@ pub table effect(wind: Wind) -> Effect {
   :gale    => Effect { wreck: 0.001, damage: 0.015, headway: 0.5 }
   :storm   => Effect { wreck: 0.008, damage: 0.06, headway: 0.1 }
   :tempest => Effect { wreck: 0.11, damage: 0.2, headway: 0.0 }
+}
+
+// Returns the chance that she makes a day's run.
+pub fn headway(hull: Hull, wind: Wind, is_damaged: Bool) -> F64 {
+  pace = if is_damaged { hull.pace * 0.7 } else { hull.pace }
+  effect(wind).headway * pace
 }
 
 // All that the public knows of a voyage.
@@ -47,7 +55,7 @@ pub data Voyage { log: List<Entry>, is_lost: Bool, news_day: Day }
 
 pub fn Voyage.losses(self) -> List<Loss> { @log.filter_map(entry => entry.loss) }
 
-data Mishap { cause: Cause, is_fatal: Bool }
+pub data Mishap { cause: Cause, is_fatal: Bool }
 
 fn draw_mishap(hull: Hull, waters: Waters, wind: Wind, edit rng: random.Rng) -> Mishap? {
   claim if result is some(mishap) and mishap.cause == :storm { wind.is_stormy() }
@@ -61,12 +69,50 @@ fn draw_mishap(hull: Hull, waters: Waters, wind: Wind, edit rng: random.Rng) -> 
   }
 
   if rng.chance(waters.piracy) { return Mishap { cause: :pirates, is_fatal: true } }
-  if rng.chance(fire_chance) { return Mishap { cause: :fire, is_fatal: rng.chance(0.5) } }
+  if rng.chance(fire_chance) {
+    return Mishap { cause: :fire, is_fatal: rng.chance(fire_is_fatal) }
+  }
+
   if rng.chance(F64(hull.leaks) / 10_000.0) {
-    return Mishap { cause: :leak, is_fatal: rng.chance(0.6) }
+    return Mishap { cause: :leak, is_fatal: rng.chance(leak_is_fatal) }
   }
 
   none
+}
+
+// Returns all that draw_mishap can give, with the chance of each.
+pub fn mishap_chances(hull: Hull, waters: Waters, wind: Wind) -> List<(Mishap?, F64)> {
+  frailty = F64(hull.frailty) / 100.0
+  dangers = [
+    (Cause.storm, effect(wind).wreck * frailty, 1.0),
+    (Cause.storm, effect(wind).damage * frailty, 0.0),
+    (Cause.pirates, waters.piracy, 1.0),
+    (Cause.fire, fire_chance, fire_is_fatal),
+    (Cause.leak, F64(hull.leaks) / 10_000.0, leak_is_fatal),
+  ]
+
+  // She meets a danger only if she was spared those before it.
+  var chances = List<(Mishap?, F64)>(), spared = 1.0
+  for (cause, chance, fatal) in dangers {
+    struck = spared * chance
+    if struck * fatal > 0.0 {
+      chances.push((Mishap { cause, is_fatal: true }, struck * fatal))
+    }
+
+    if struck * (1.0 - fatal) > 0.0 {
+      chances.push((Mishap { cause, is_fatal: false }, struck * (1.0 - fatal)))
+    }
+
+    spared -= struck
+  }
+
+  chances.push((none, spared))
+  chances
+}
+
+// Returns the part of her worth that draw_loss takes on average.
+pub fn Mishap.average_loss(self) -> F64 {
+  if @is_fatal { 1.0 } else { 0.25 }
 }
 
 // `worth` is what's left of the ship's value.
@@ -76,6 +122,13 @@ fn draw_loss(mishap: Mishap, worth: Pence, edit rng: random.Rng) -> Loss {
 
   amount = if mishap.is_fatal { worth } else { rng.between(worth / 10, worth * 2 / 5) }
   Loss { cause: mishap.cause, amount }
+}
+
+// Word of a wreck is slow, so at first she looks like any other late ship. Returns the first and
+// last days that it may come.
+pub fn Passage.word_of_wreck(self, wrecked: Day) -> (Day, Day) {
+  missed = max(wrecked, @due())
+  (missed + 8, missed + 18)
 }
 
 // `luck` seeds the ship's own chances. It has no say in the weather.
@@ -125,14 +178,12 @@ pub fn sail(sea: Sea, passage: Passage, hull: Hull, luck: u64) -> Voyage {
     log.push(entry)
     day += 1
 
-    // Word of a wreck is slow, so at first she looks like any other late ship.
     if mishap is some(suffered) and suffered.is_fatal {
-      news_day = max(entry.day, passage.due()) + rng.between(8, 18)
-      return Voyage { log, is_lost: true, news_day }
+      (first, last) = passage.word_of_wreck(entry.day)
+      return Voyage { log, is_lost: true, news_day: rng.between(first, last) }
     }
 
-    pace = if worth < passage.value { hull.pace * 0.7 } else { hull.pace }
-    if rng.chance(effect(weather.wind).headway * pace) { position += 1 }
+    if rng.chance(headway(hull, weather.wind, worth < passage.value)) { position += 1 }
   }
 
   Voyage { log, is_lost: false, news_day: day }
