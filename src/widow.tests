@@ -93,3 +93,20 @@ test "her prices are 5% to 35% above what a season of real voyages would cost he
   for _ in 0..2000 { costs += excess(fleet, pounds(keep), edit rng) }
   expect costs * 105 <= prices * 100 <= costs * 135
 }
+
+// She seldom pays at these stakes, so it takes many seasons to measure.
+test "that holds for up to £300 a ship at a keep of £1,000, and up to £200 at a keep of £500" {
+  set_time_limit(240s)
+  (most, keep, seasons) = each((300, 1000, 24_000), (200, 500, 8000))
+  var rng = random.new(1), fleet = List<Venture>(), prices = 0, costs = 0
+  for at in 0..54 {
+    one_percent = rng.between(20, 70)
+    stake = most / one_percent * one_percent
+    ship = venture(Lane.all[rng.below(6)], Hull.all[at % 4], at / 2 * 7 + 1, stake)
+    prices += price(ship, fleet, pounds(keep)) * seasons
+    fleet.push(ship)
+  }
+
+  for _ in 0..seasons { costs += excess(fleet, pounds(keep), edit rng) }
+  expect 105 <= prices * 100 / costs < 135
+}
