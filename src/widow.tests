@@ -64,8 +64,8 @@ test "the dearest cover there can be is well under the sum at risk" {
   expect price(ship, List.filled(20, ship), pounds(250)) < ship.at_risk / 2
 }
 
-// Returns what one sea's storms cost these ships above the keep.
-fn excess(fleet: [Venture], keep: Pence, edit rng: random.Rng) -> Int {
+// Returns what each of a new sea's storms costs these ships.
+fn storm_costs(fleet: [Venture], edit rng: random.Rng) -> List<Int> {
   real = Sea(edit rng)
   var costs = Map<Storm, Int>()
   for ship in fleet {
@@ -77,7 +77,12 @@ fn excess(fleet: [Venture], keep: Pence, edit rng: random.Rng) -> Int {
     }
   }
 
-  costs.values().sum(cost => max(cost - keep, 0))
+  costs.values()
+}
+
+// Returns what one sea's storms cost these ships above the keep.
+fn excess(fleet: [Venture], keep: Pence, edit rng: random.Rng) -> Int {
+  storm_costs(fleet, edit rng).sum(cost => max(cost - keep, 0))
 }
 
 test "her prices are 5% to 35% above what a season of real voyages would cost her" {
@@ -109,4 +114,28 @@ test "that holds for up to £300 a ship at a keep of £1,000, and up to £200 at
 
   for _ in 0..seasons { costs += excess(fleet, pounds(keep), edit rng) }
   expect 105 <= prices * 100 / costs < 135
+}
+
+test "that holds for good hulls and bad, at every keep that's passed in one season out of ten" {
+  set_time_limit(240s)
+  hulls: [Hull; 2] = each([:sound, :fair], [:worn, :rotten])
+  seasons = 12_000
+  var rng = random.new(1), costs = List<List<Int>>(), measured = 0
+  fleet =
+    List.filled_by(54, at => venture(Lane.all[rng.below(6)], hulls[at % 2], at / 2 * 7 + 1, 1000))
+  for _ in 0..seasons { costs.push(storm_costs(fleet, edit rng)) }
+
+  for quarters in 1..=40 {
+    keep = pounds(250 * quarters)
+    repaid = costs.map(season => season.sum(cost => max(cost - keep, 0)))
+    if repaid.count(sum => sum > 0) * 10 < seasons { break }
+
+    var prices = 0
+    for at, ship in fleet { prices += price(ship, fleet[..at], keep) * seasons }
+    expect 105 <= prices * 100 / repaid.sum() < 135
+    measured = keep
+  }
+
+  // This shows that it reached keeps that two wrecks don't pass.
+  expect measured >= pounds(2000)
 }
