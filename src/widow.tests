@@ -99,39 +99,45 @@ test "her prices are 5% to 35% above what a season of real voyages would cost he
   expect costs * 105 <= prices * 100 <= costs * 135
 }
 
+// Returns what she takes for these ships, if they're signed in this order.
+fn takings(fleet: [Venture], keep: Pence) -> Int {
+  List.filled_by(fleet.size, at => price(fleet[at], fleet[..at], keep)).sum()
+}
+
 // She seldom pays at these stakes, so it takes many seasons to measure.
-test "that holds for up to £300 a ship at a keep of £1,000, and up to £200 at a keep of £500" {
+test "she's within her range for up to £300 a ship at a keep of £1,000, and £200 at £500" {
   set_time_limit(240s)
-  (most, keep, seasons) = each((300, 1000, 24_000), (200, 500, 8000))
-  var rng = random.new(1), fleet = List<Venture>(), prices = 0, costs = 0
-  for at in 0..54 {
-    one_percent = rng.between(20, 70)
-    stake = most / one_percent * one_percent
-    ship = venture(Lane.all[rng.below(6)], Hull.all[at % 4], at / 2 * 7 + 1, stake)
-    prices += price(ship, fleet, pounds(keep)) * seasons
-    fleet.push(ship)
+  (most, keep, seasons) = each((300, 1000, 600), (200, 500, 200))
+  var rng = random.new(1), prices = 0, costs = 0
+  for _ in 0..40 {
+    fleet = List.filled_by(54, at => {
+      one_percent = rng.between(20, 70)
+      stake = most / one_percent * one_percent
+      venture(Lane.all[rng.below(6)], Hull.all[rng.below(4)], at / 2 * 7 + 1, stake)
+    })
+
+    prices += takings(fleet, pounds(keep)) * seasons
+    for _ in 0..seasons { costs += excess(fleet, pounds(keep), edit rng) }
   }
 
-  for _ in 0..seasons { costs += excess(fleet, pounds(keep), edit rng) }
   expect 105 <= prices * 100 / costs < 135
 }
 
-test "that holds for good hulls and bad, at every keep that's passed in one season out of ten" {
+test "she's within her range for good hulls and bad, at every keep that pays in one season of ten" {
   set_time_limit(240s)
   hulls: [Hull; 2] = each([:sound, :fair], [:worn, :rotten])
-  seasons = 12_000
-  var rng = random.new(1), costs = List<List<Int>>(), measured = 0
-  fleet =
+  var rng = random.new(1), measured = 0
+  fleets = List.filled_by(20, _ => {
     List.filled_by(54, at => venture(Lane.all[rng.below(6)], hulls[at % 2], at / 2 * 7 + 1, 1000))
-  for _ in 0..seasons { costs.push(storm_costs(fleet, edit rng)) }
+  })
 
-  for quarters in 1..=40 {
-    keep = pounds(250 * quarters)
+  seasons = 600
+  costs = fleets.flat_map(fleet => List.filled_by(seasons, _ => storm_costs(fleet, edit rng)))
+  for keep in pounds(250)..=pounds(10_000) by pounds(250) {
     repaid = costs.map(season => season.sum(cost => max(cost - keep, 0)))
-    if repaid.count(sum => sum > 0) * 10 < seasons { break }
+    if repaid.count(sum => sum > 0) * 10 < repaid.size { break }
 
-    var prices = 0
-    for at, ship in fleet { prices += price(ship, fleet[..at], keep) * seasons }
+    prices = fleets.sum(fleet => takings(fleet, keep)) * seasons
     expect 105 <= prices * 100 / repaid.sum() < 135
     measured = keep
   }
