@@ -13,7 +13,7 @@ pub data Venture { passage: Passage, hull: Hull, at_risk: Pence }
 
 // These were measured by sailing many ships, and widow.tests checks that they still fit. A voyage
 // is slower by `delay_per_storm` times the daily chance of a storm.
-const days_per_fair_day = 1.06
+const days_per_fair_day = 1.01
 const delay_per_storm = 2.5
 const holds_course = 0.85  // the chance of that for a storm, from one column to the next
 
@@ -22,33 +22,36 @@ const markup = 1.13
 // What one storm can take of a ship, in percent: a light blow, a heavy one, several, or a wreck.
 const severities = [18, 32, 46, 100]
 
+// A kind of storm, which stays in each waters for this many days. The ships that meet it all get
+// the long spell or all get the short one, so that it's likelier to wreck several of them together.
+data Spell { peak: Wind, days: Int }
+
+// Each kind of storm, with its chance. Two days and three are equally likely.
+const spells: List<(Spell, F64)> = sea.peaks.chunks_by(peak => peak).flat_map(alike => {
+  [2, 3].map(days => (Spell { peak: alike[0], days }, F64(alike.size) / F64(sea.peaks.size) / 2.0))
+})
+
 // Returns the chance of each severity, for a ship that's this many rows from a storm's track.
-fn blows(hull: Hull, peak: Wind, rows_away: Int) -> [F64; 4] {
-  wind = sea.wind_near(peak, rows_away) else return [0.0; 4]
+fn blows(hull: Hull, spell: Spell, rows_away: Int) -> [F64; 4] {
+  wind = sea.wind_near(spell.peak, rows_away) else return [0.0; 4]
   frailty = F64(hull.frailty) / 100.0
   damage = voyage.effect(wind).damage * frailty
-
-  // A storm stays for two days or three.
-  var chances = [0.0; 4]
-  for days in 2..=3 {
-    afloat = (1.0 - voyage.effect(wind).wreck * frailty).powi(days)
-    once = F64(days) * damage * (1.0 - damage).powi(days - 1)
-    oftener = 1.0 - (1.0 - damage).powi(days) - once
-    spell = [afloat * once / 2.0, afloat * once / 2.0, afloat * oftener, 1.0 - afloat]
-    for at, chance in spell { chances[at] += chance / 2.0 }
-  }
-
-  chances
+  afloat = (1.0 - voyage.effect(wind).wreck * frailty).powi(spell.days)
+  once = F64(spell.days) * damage * (1.0 - damage).powi(spell.days - 1)
+  oftener = 1.0 - (1.0 - damage).powi(spell.days) - once
+  [afloat * once / 2.0, afloat * once / 2.0, afloat * oftener, 1.0 - afloat]
 }
 
 // A ship on one day. `intact` is how much of her is likely to be left to lose.
 data Position { hull: Hull, waters: Waters, intact: F64 }
 
-// Returns one for each day that she's likely to be out, which is longer in a stormy season.
+// Returns one for each day that she's likely to be out, which is longer in a stormy season or
+// with a bad hull.
 fn positions(passage: Passage, hull: Hull) -> List<Position> {
   route = passage.lane.route()
   slowness = days_per_fair_day + delay_per_storm * sea.storminess(passage.sails + route.size / 2)
-  days = (F64(route.size) * slowness).round().to_int() else panic("a voyage takes some weeks")
+  days = (F64(route.size) * slowness / hull.pace).round().to_int()
+    else panic("a voyage takes some weeks")
   lost = F64(odds.hazards(passage, Cause.all).cost(hull)) / 1000.0
   List.filled_by(days, days_out => Position {
     hull,
@@ -58,12 +61,12 @@ fn positions(passage: Passage, hull: Hull) -> List<Position> {
 }
 
 // Returns the chance of each severity, from a storm whose track is in this row at that column.
-fn Position.blows_from(self, peak: Wind, column: Int, row: Int) -> [F64; 4] {
+fn Position.blows_from(self, spell: Spell, column: Int, row: Int) -> [F64; 4] {
   kept = holds_course.powi((@waters.column - column).abs())
   var chances = [0.0; 4]
   for her_row in 0..lanes.rows {
     weight = (1.0 - kept) / F64(lanes.rows) + if her_row == row { kept } else { 0.0 }
-    for at, chance in blows(@hull, peak, her_row - @waters.row) {
+    for at, chance in blows(@hull, spell, her_row - @waters.row) {
       chances[at] += chance * weight * @intact
     }
   }
@@ -106,18 +109,17 @@ fn forecast(passage: Passage, hull: Hull, others: [Venture], keep: Pence) -> [Bu
     day = passage.sails + days_out
     company = fleet.get_or_insert(day, [])
     storms = sea.storminess(day) * here.intact / F64(lanes.rows)
-    for alike in sea.peaks.chunks_by(peak => peak) {
-      peak = alike[0]
+    for (spell, likelihood) in spells {
       for row in 0..lanes.rows {
-        if sea.wind_near(peak, row - here.waters.row) is none { continue }
+        if sea.wind_near(spell.peak, row - here.waters.row) is none { continue }
         var burden: Burden = [0.0; 21]
-        burden[0] = storms * F64(alike.size) / F64(sea.peaks.size)
+        burden[0] = storms * likelihood
         for (there, at_risk) in company {
-          chances = there.blows_from(peak, here.waters.column, row)
+          chances = there.blows_from(spell, here.waters.column, row)
           burden = with_ship(burden, at_risk, chances, keep)
         }
 
-        for severity, chance in blows(hull, peak, row - here.waters.row) {
+        for severity, chance in blows(hull, spell, row - here.waters.row) {
           for used, weight in burden { expected[severity][used] += weight * chance }
         }
       }
