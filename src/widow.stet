@@ -17,7 +17,7 @@ const days_per_fair_day = 1.01
 const delay_per_storm = 2.5
 const holds_course = 0.85  // the chance of that for a storm, from one column to the next
 
-const markup = 1.13
+const markup = 1.18
 
 // What one storm can take of a ship, in percent: a light blow, a heavy one, several, or a wreck.
 const severities = [18, 32, 46, 100]
