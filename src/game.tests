@@ -271,7 +271,7 @@ test "word of a ship that's wrecked on 2 November, when she's due, comes by the 
 }
 
 // Returns every offer of the season, to a player who signs nothing.
-pub fn season_of_offers(take game: Game) -> List<Offer> {
+fn season_of_offers(take game: Game) -> List<Offer> {
   var seen = List<Offer>()
   while game.ending() is none {
     seen += game.offers
@@ -302,4 +302,12 @@ test "a seed keeps its ships, hulls, causes, replies, weather and fates" {
   }
 
   expect codec.hex(sha256.sha256(record))[..16] == "5ac5e67bcf782e53"
+}
+
+test "game 6 has one Captain Carteret and one Captain Uring, and 81 captains in all" {
+  ships = season_of_offers(Game(6)).map(offered => offered.ship)
+  expect ships.filter(ship => ship.captain == "Carteret").map(ship => ship.number) == [3]
+  expect ships.filter(ship => ship.captain == "Uring").map(ship => ship.number) == [10]
+  expect ships.size == 81 and Set.of(ships.map(ship => ship.captain)).size == 81
+  expect ships[11].number == 12 and ships[11].name == "Pearl" and ships[11].passage.lane == :smyrna
 }
