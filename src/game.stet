@@ -48,8 +48,12 @@ pub type Game {
   has_retired: Bool = false,
   rng: random.Rng,
   ship_names: List<Text>,
-  captains_seen: Size = 0,
+  captains: List<Text> = [],
 }
+  // `captains` has the surname of each ship's captain so far, and no two are the same.
+  claim every each in @offers { @captains.get(each.ship.number - 1) == each.ship.captain }
+  claim every name in @captains { @captains.count(other => other == name) == 1 }
+
   // Every ship sails the game's one sea, and is settled on the day that her news comes.
   claim every held in @risks { held.is_on(@sea) and held.is_up_to_date(@today) }
   claim every each in @offers { each.ship.passage.sails == @today + 1 }
@@ -114,9 +118,10 @@ pub fn Game.is_sitting(self) -> Bool { @today % calendar.days_per_week == 0 and 
 fn Game.seat_captains(edit self) {
   @inspections_left = inspections_per_week
   for _ in 0..captains_per_week {
-    name = @ship_names[@captains_seen]
-    @captains_seen += 1
-    @offers.push(offer.draw(@captains_seen, name, @today + 1, edit @rng))
+    name = @ship_names[@captains.size]
+    offered = offer.draw(@captains.size + 1, name, @today + 1, edit @rng)
+    @captains.push(offered.ship.captain)
+    @offers.push(offered)
   }
 }
 

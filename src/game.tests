@@ -311,3 +311,22 @@ test "game 6 has one Captain Carteret and one Captain Uring, and 81 captains in 
   expect ships.size == 81 and Set.of(ships.map(ship => ship.captain)).size == 81
   expect ships[11].number == 12 and ships[11].name == "Pearl" and ships[11].passage.lane == :smyrna
 }
+
+test "in any game, every captain and every ship has a name that no other has" (seed: u64) {
+  ships = season_of_offers(Game(seed)).map(offered => offered.ship)
+  expect Set.of(ships.flat_map(ship => [ship.captain, ship.name])).size == 2 * 81
+}
+
+test "a seed keeps the first captain to bear each of the usual surnames" {
+  var record = ""
+  for seed in u64(0)..20 {
+    offers = season_of_offers(Game(seed))
+    for name in names.captains {
+      record.add(
+        "{name} {offers.first_where(each => each.ship.captain == name)?.ship.number else 0} "
+      )
+    }
+  }
+
+  expect codec.hex(sha256.sha256(record))[..16] == "8245ab4d1ee66410"
+}
