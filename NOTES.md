@@ -30,6 +30,8 @@ None.
 
 ## Other rules
 - A game lasts from July to December, or until the player retires or is ruined.
+- Every captain in a game has a surname of his own. The first to draw a name keeps it, and any later
+  one gets a spare.
 - The other underwriters take up the rest of a risk before the ship sails, so "the covered loss" is
   all of her losses from the causes that her policy names.
 - Every voyage goes out and comes home again, and begins the day after the player signs.

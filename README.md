@@ -63,6 +63,8 @@ as the game runs.
   have the same weather in their logs whenever they're in the same waters on the same day. Storm
   damage only happens on a stormy day, and no ship loses more than she's worth. It's only tested that
   the weather in her log is the only weather that harms or delays her.
+- **Captains.** Ships with different numbers never have captains with the same surname. That there
+  are enough surnames for a whole game is only tested.
 - **Haggling.** Other things being equal, a captain with a worse hull is at least as eager to take
   any price. That he's sometimes more eager is only tested. A price is agreed only if he says yes.
 - **Signing.** The shares of a risk never exceed the whole, and make exactly the whole once she's

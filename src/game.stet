@@ -53,6 +53,7 @@ pub type Game {
   // `captains` has the surname of each ship's captain so far, and no two are the same.
   claim every each in @offers { @captains.get(each.ship.number - 1) == each.ship.captain }
   claim every name in @captains { @captains.count(other => other == name) == 1 }
+  claim every method { (old @captains).is_prefix_of(@captains) }
 
   // Every ship sails the game's one sea, and is settled on the day that her news comes.
   claim every held in @risks { held.is_on(@sea) and held.is_up_to_date(@today) }
@@ -119,7 +120,7 @@ fn Game.seat_captains(edit self) {
   @inspections_left = inspections_per_week
   for _ in 0..captains_per_week {
     name = @ship_names[@captains.size]
-    offered = offer.draw(@captains.size + 1, name, @today + 1, edit @rng)
+    offered = offer.draw(@captains.size + 1, name, @captains, @today + 1, edit @rng)
     @captains.push(offered.ship.captain)
     @offers.push(offered)
   }

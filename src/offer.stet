@@ -177,10 +177,12 @@ fn draw_causes(hull: Hull, edit rng: random.Rng) -> List<Cause> {
 
 const leaders: List<Insurer> = [:angerstein, :da_costa, :pell]
 
-pub fn draw(number: Int, name: Str, sails: Day, edit rng: random.Rng) -> Offer {
+// `captains` are the surnames of those who came before.
+pub fn draw(number: Int, name: Str, captains: [Text], sails: Day, edit rng: random.Rng) -> Offer {
   claim result.ship.number == number and result.ship.passage.sails == sails
   claim result.ship.passage.value % 100 == 0
   claim not result.is_inspected and result.talks == :open
+  claim not captains.has(result.ship.captain)
 
   value = money.pounds(100 * rng.between(20, 70))
   passage = Passage { lane: pick(Lane.all, edit rng), value, sails }
@@ -194,6 +196,6 @@ pub fn draw(number: Int, name: Str, sails: Day, edit rng: random.Rng) -> Offer {
     }
   }
 
-  ship = Ship { number, name, captain: pick(names.captains, edit rng), age, passage }
+  ship = Ship { number, name, captain: names.draw_captain(captains, edit rng), age, passage }
   Offer { ship, slip, hull, worry: rng.between(110, 160), luck: rng.next() }
 }

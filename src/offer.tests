@@ -15,7 +15,7 @@ pub fn with_secrets(offer: Offer, hull: Hull) -> Offer {
 
 fn offers(count: Size = 1000) -> List<Offer> {
   var rng = random.new(1)
-  List.filled_by(count, number => draw(number, "Amity", number % 180, edit rng))
+  List.filled_by(count, number => draw(number, "Amity", [], number % 180, edit rng))
 }
 
 test "a captain's answer depends on how near the price is to his limit" {
