@@ -55,8 +55,9 @@ None.
   the buyer then bears all of its losses, even earlier ones.
 - Old Quill's price is what ships like her would have lost to her named causes, on her voyage and in
   the weather so far, among those that would still be missing today, plus his profit. If she was
-  inspected, those are ships with her hull, whatever her age, and otherwise they're ships of her age.
-  A sound hull can be the dearer, since she has fewer excuses for being late.
+  inspected, those are ships with her hull, whatever her age, and otherwise they're ships of her age,
+  whatever causes their captains ask for. A sound hull can be the dearer, since she has fewer excuses
+  for being late.
 - The receipt for `pass` ends with what he went by: "He rates her hull as sound.", or "He rates her by
   her age, since you haven't inspected her." For a ship in a treaty, even one whose cover cost nothing,
   "The Widow's cover on her ends, with no refund." comes just before that.
@@ -94,7 +95,8 @@ None.
   cheaper, and it never exceeds the sum at risk. It's nothing while all that's at risk in the treaty
   is within the keep.
 - Over many games she takes 5% to 35% more than she pays back, from a player who asks at least a
-  hull's loss, buys cover whatever the weather and passes no covered ship. She refunds nothing at ruin.
+  hull's loss, buys cover whatever the weather and passes no covered ship. That isn't asked of cover
+  that hardly ever pays. She refunds nothing at ruin.
 - A storm's cost on a ship is the part of the player's payment that the news blames on it, edge
   included. She repays what its costs on a treaty's ships come to above the keep, on each claim's
   day, before ruin is judged, and also after `retire`. The news names the storm and the sum.

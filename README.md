@@ -125,12 +125,31 @@ as the game runs.
   middling and old ships, with leaks named or not. Those that an inspection shows, and that captains go
   by, are within a fifth for policies that name all four causes. One ship's can be further out
   (NOTES.md).
-- The market's rate for an overdue ship, and the hull that the receipt names. Over 1,000 games of a
-  player who inspects, old Quill's first price was 30% of the sum at risk for sound hulls, whose claims
-  came to 21%, and 59% for rotten ones, whose claims came to 52%. The tests replay 60 of them.
+- The market's rate for an overdue ship, and the hull that the receipt names. The rate is compared with
+  real voyages on each day until fewer than one in a thousand is missing. Over 1,000 games of a player
+  who inspects, old Quill's first price was 29% of the sum at risk for sound hulls, whose claims came
+  to 21%, and 59% for rotten ones, whose claims came to 52%. The tests replay 60 of them.
 - That a worse hull, a stormier season and crowding make the Widow dearer, and that she takes 5% to
-  35% more than she pays back. Over 4,000 games of a player who inspects and haggles, she took 16%
-  more for £1,000 a ship at a keep of £500, and 18% more for all that's open at a keep of £2,000. The
-  tests replay 400 of each. She takes far more from a player who is usually ruined (NOTES.md).
+  35% more than she pays back (see below).
 - The balance: careful play mostly gains, blind trust mostly loses, and large shares risk ruin.
 - The wording and layout of the pages.
+
+## The Widow's takings
+Her range of 5% to 35% is over many games, for a player who asks at least a hull's loss, buys cover
+whatever the weather and passes no covered ship. It was measured for these stakes and keeps, with a
+player who inspects the first two ships each week, and asks 1.35 times a hull's loss or else 1.1 times:
+
+| Most at risk on a ship | Keep | Games | She took more than she repaid by |
+|-:|-:|-:|-:|
+| £300 | £1,000 | 40,000 | 14% |
+| £200 | £500 | 40,000 | 18% |
+| £500 | £1,000 | 8,000 | 20% |
+| £250 | £250 | 4,000 | 21% |
+| £1,000 | £500 | 4,000 | 21% |
+| £1,000 | £250 | 4,000 | 21% |
+| all that's open | £2,000 | 4,000 | 24% |
+
+Other games would move these by a few points. slow/widow.stet plays them again, and the tests have
+smaller measurements of four of them. The range isn't promised for cover that hardly ever pays, such
+as stakes of a fifth of the keep. She takes far more from a player who passes covered ships, or who is
+usually ruined.
