@@ -1,5 +1,6 @@
 import ./money { pounds }
-import ./staged { flat, passed, settled, signed }
+import ./testing/printed { flat_lines }
+import ./testing/staged { passed, settled, signed }
 
 fn fleet() -> List<Risk> {
   [
@@ -12,7 +13,7 @@ fn fleet() -> List<Risk> {
 }
 
 test "the accounts show arrivals, wrecks and exposure by lane" {
-  expect by_lane(fleet(), 0).lines().map(line => flat(line)) == [
+  expect flat_lines(by_lane(fleet(), 0)) == [
     "Lane Arrivals Wrecks Claims At sea Exposure",
     "Lisbon 1 1 £250 0 £0",
     "Riga 0 0 £0 1 £250 ####",
@@ -39,7 +40,7 @@ test "a ship that was passed on is still at sea, an arrival or a wreck, but cost
     passed(5, :riga, :unharmed, today: 0),
   ]
 
-  expect by_lane(risks, 0).lines().map(line => flat(line)) == [
+  expect flat_lines(by_lane(risks, 0)) == [
     "Lane Arrivals Wrecks Claims At sea Exposure",
     "Lisbon 0 1 £0 0 £0",
     "Riga 0 0 £0 1 £0",

@@ -1,7 +1,7 @@
 import codec
 import sha256
-import ./money { Percent, pounds }
 import ./lanes
+import ./money { Percent, pounds }
 
 // Returns this game with some of its parts replaced, for other modules' tests.
 pub fn with_parts(game: Game, sea: Sea, offers: [Offer], risks: [Risk]) -> Game {

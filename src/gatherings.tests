@@ -1,9 +1,8 @@
 import ./lanes { Lane }
 import ./money { pounds }
 import ./session { Session }
-import ./staged { flat, passed, settled, signed }
-
-fn lines_of(text: Str) -> List<Text> { text.lines().map(flat) }
+import ./testing/printed { flat, flat_lines }
+import ./testing/staged { passed, settled, signed }
 
 fn two_ships() -> Session {
   var playing = Session(7)
@@ -13,7 +12,7 @@ fn two_ships() -> Session {
 
 test "worst has each waters' largest gathering, and then the ships with no reckoning left" {
   var playing = two_ships()
-  expect lines_of(playing.answer("worst")) == [
+  expect flat_lines(playing.answer("worst")) == [
     "Waters Worst day Ships At risk",
     "Channel 2 Jul Nos. 1 and 2 £1,625",
     "Biscay 5 Jul No. 1 £1,035",
@@ -23,7 +22,7 @@ test "worst has each waters' largest gathering, and then the ships with no recko
   ]
 
   for _ in 0..5 { _ = playing.answer("next") }
-  expect lines_of(playing.answer("worst")) == [
+  expect flat_lines(playing.answer("worst")) == [
     "You have nothing at risk in any waters from tomorrow on.",
     "With no reckoning left: No. 2, £590.",
   ]
@@ -31,7 +30,7 @@ test "worst has each waters' largest gathering, and then the ships with no recko
 
 test "worst can count a share that isn't signed for, and changes nothing" {
   var playing = two_ships()
-  expect lines_of(playing.answer("worst 3 20")) == [
+  expect flat_lines(playing.answer("worst 3 20")) == [
     "If you signed for 20% of the Success:",
     "Waters Worst day Ships At risk",
     "Channel 2 Jul Nos. 1, 2 and 3 £2,725 !!",
@@ -83,7 +82,7 @@ fn stake_on(number: Int, lane: Lane, sails: Day, sum: Pence) -> Stake {
 test "only a sum that's greater than the purse is marked" {
   one = [stake_on(1, :lisbon, 1, pounds(100))]
   expect not page(one, pounds(100), 0).contains("!!")
-  expect lines_of(page(one, pounds(100) - 1, 0))[1..] == [
+  expect flat_lines(page(one, pounds(100) - 1, 0))[1..] == [
     "Channel 2 Jul No. 1 £100 !!",
     "Biscay 5 Jul No. 1 £100 !!",
     "!! marks a sum that's greater than a purse of £99 19s 11d.",

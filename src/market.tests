@@ -1,10 +1,10 @@
 import random
-import ./clerk { price_listed }
 import ./lanes { Lane }
 import ./money { pounds }
 import ./sea { Storm, Weather }
 import ./session { Session }
-import ./staged { flat, tempest_in_biscay }
+import ./testing/printed { flat, price_listed }
+import ./testing/staged { tempest_in_biscay }
 
 const to_lisbon = Passage { lane: :lisbon, value: 240_000, sails: 1 }
 
@@ -153,8 +153,8 @@ fn Session.wait_until(edit self, date: Str) -> Text {
 // Passes a ship on that day, and returns the price, which the weekly list, the book, the receipt
 // and the purse all agree on. `rating` is the receipt's last sentence.
 fn Session.pass_on(edit self, date: Str, number: Int, rating: Str) -> Int {
-  price = price_listed(@wait_until(date), "{number}")
-  expect price_listed(@answer("book"), "{number}") == price
+  price = price_listed(@wait_until(date), number)
+  expect price_listed(@answer("book"), number) == price
 
   purse = @game.ledger.purse()
   receipt = flat(@answer("pass {number}"))
@@ -229,5 +229,5 @@ test "a very late ship's price is still close to his rule's" {
   var playing = Session(u64(seed))
   _ = playing.wait_until(signed_on)
   playing.take_inspected(number, 20)
-  expect pounds(low) <= price_listed(playing.wait_until(date), "{number}") <= pounds(high)
+  expect pounds(low) <= price_listed(playing.wait_until(date), number) <= pounds(high)
 }

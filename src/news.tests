@@ -1,6 +1,7 @@
 import ./policy { Cause }
 import ./sea { Weather }
-import ./staged { busy_game, flat, luck_for, settled, signed }
+import ./testing/printed { flat, flat_lines }
+import ./testing/staged { busy_game, luck_for, settled, signed }
 
 test "a wreck's papers have her log, and what each underwriter paid" {
   page = flat(papers(settled(1, :lisbon, [:storm], :wrecked_by_storm), 100))
@@ -121,7 +122,7 @@ test "other news doesn't repeat that two losses were the same storm" {
 }
 
 test "the book has each ship's lane and due day, and her hull if it was inspected" {
-  expect book(busy_game(7, 7)).lines().map(flat) == [
+  expect flat_lines(book(busy_game(7, 7))) == [
     "No. Ship Lane Hull Due Reckoned At risk",
     "1 Fortune Lisbon worn 19 Jul Biscay £69",
     "2 Cormorant Newfoundland ? 3 Aug Soundings £59",

@@ -1,5 +1,5 @@
 import ./money { pounds }
-import ./staged { luck_for, signed }
+import ./testing/staged { luck_for, signed }
 
 // Returns this risk with other secrets, if there's no news of her yet.
 pub fn with_secrets(held: Risk, hull: Hull, fate: Voyage) -> Risk {

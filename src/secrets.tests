@@ -7,7 +7,7 @@ import ./policy { Loss }
 import ./risk { Risk }
 import ./sea { Sea, Storm, Weather }
 import ./session { Session, resume }
-import ./staged { flat }
+import ./testing/printed { flat }
 import ./verdict
 import ./voyage { Entry, Hull, Voyage }
 

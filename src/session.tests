@@ -1,11 +1,11 @@
 // Plays whole games by typed lines, and checks the rules against the ships' logs and the printed
 // page.
-import ./clerk { Clerk }
 import ./lanes { Waters }
 import ./risk { Risk }
 import ./sea { Weather }
-import ./staged { flat }
 import ./storms
+import ./testing/clerk { Clerk }
+import ./testing/printed { account_rows, flat }
 
 // Takes up a game part of the way through, for other modules' tests.
 pub fn resume(take game: Game) -> Session { Session { game } }
@@ -75,22 +75,6 @@ fn Session.play(edit self, moves: [Move], weeks: Int) -> Text {
   page + auditor.type_line(edit self, "retire")
 }
 
-// Returns the amounts, in pence, on the printed rows that have this title.
-fn amounts(page: Str, title: Str) -> List<Int> {
-  page.lines().filter_map(line => {
-    row = try line.strip_prefix("  {title} ")
-    numbers = row
-      .replace("£", "")
-      .replace(",", "")
-      .replace("-", "")
-      .words()
-      .list()
-      .map(word => word.trim_suffix("s").trim_suffix("d").to_int() else panic("a number"))
-    pence = numbers[0] * 240 + numbers[1] * 12 + numbers[2]
-    if row.contains("-") { -pence } else { pence }
-  })
-}
-
 // Checks a settlement from the spec's words, and returns what the player paid.
 fn check_settlement(risk: Risk) -> Int {
   outcome = risk.outcome else return 0
@@ -128,21 +112,22 @@ fn check_game(game: Game, page: Str) {
   }
 
   // The printed accounts have every penny once, and each month starts where the last one ended.
-  expect amounts(page, "Premiums").sum() == game.risks.sum(risk => risk.premium)
-  expect amounts(page, "Claims").sum() == -claims
-  expect amounts(page, "Inspections").sum() == -page.count("You row out") * money.pounds(5)
-  expect amounts(page, "Ships passed on").sum() == -game.risks.sum(risk => risk.passed_for else 0)
+  expect account_rows(page, "Premiums").sum() == game.risks.sum(risk => risk.premium)
+  expect account_rows(page, "Claims").sum() == -claims
+  expect account_rows(page, "Inspections").sum() == -page.count("You row out") * money.pounds(5)
+  expect account_rows(page, "Ships passed on").sum()
+    == -game.risks.sum(risk => risk.passed_for else 0)
   paid = game.risks.sum(risk => risk.cover?.price else 0)
   repaid = game.repayments.sum(repayment => repayment.amount)
   expect repaid
     <= game.risks.sum(risk => if risk.cover is none { 0 } else { check_settlement(risk) })
-  expect amounts(page, "Treaty premiums").sum() == -paid
-  expect amounts(page, "Treaty recoveries").sum() == repaid
+  expect account_rows(page, "Treaty premiums").sum() == -paid
+  expect account_rows(page, "Treaty recoveries").sum() == repaid
   expect flat(page)
       .contains("{money.text(paid)} in treaty premiums, and she repaid you {money.text(repaid)} in")
     == (paid + repaid > 0)
-  expect [money.pounds(2000)] + amounts(page, "In your purse")
-    == amounts(page, "Brought forward") + [game.ledger.purse()]
+  expect [money.pounds(2000)] + account_rows(page, "In your purse")
+    == account_rows(page, "Brought forward") + [game.ledger.purse()]
 
   for line in page.lines() { expect line.char_count() <= 80 }
 }

@@ -1,5 +1,5 @@
 import ./money { pounds }
-import ./staged { busy_game, settled, signed, tempest_in_biscay }
+import ./testing/staged { busy_game, settled, signed, tempest_in_biscay }
 
 const swithin = Storm { number: 0, peak: :tempest }
 

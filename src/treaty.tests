@@ -1,7 +1,7 @@
 import ./game
 import ./money { pounds }
 import ./session { Session, resume }
-import ./staged { flat }
+import ./testing/printed { flat, flat_lines }
 
 // Types these commands, which have commas between them, and returns all of the answers.
 fn Session.enter(edit self, commands: Str) -> Text {
@@ -222,7 +222,7 @@ test "treaty adds up a treaty's ships, and says which were passed on" {
 test "book and log show a ship's keep" {
   var playing = Session(28)
   _ = playing.enter("treaty 500, inspect 2, quote 1 3, sign 1 15, quote 2 3, sign 2 15, treaty 900")
-  expect playing.answer("book").lines().map(flat) == [
+  expect flat_lines(playing.answer("book")) == [
     "No. Ship Lane Hull Due Reckoned At risk Keep",
     "1 Swallow Jamaica ? 11 Aug in port £495 none",
     "2 Blessing Smyrna worn 3 Aug in port £600 £500",

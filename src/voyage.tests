@@ -1,4 +1,4 @@
-import ./staged { tempest_in_biscay }
+import ./testing/staged { tempest_in_biscay }
 
 const to_lisbon = Passage { lane: :lisbon, value: 240_000, sails: 1 }
 

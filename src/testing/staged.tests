@@ -1,12 +1,12 @@
 // Ships and seas that are made to order, for other modules' tests.
-import ./game { Game }
-import ./lanes { Lane }
-import ./money
-import ./offer { Ship }
-import ./policy { Cause }
-import ./risk { Risk }
-import ./sea { Sea, Storm, Weather }
-import ./voyage { Passage }
+import ../game { Game }
+import ../lanes { Lane }
+import ../money
+import ../offer { Ship }
+import ../policy { Cause }
+import ../risk { Risk }
+import ../sea { Sea, Storm, Weather }
+import ../voyage { Passage }
 
 // St Swithin's tempest blows in the Bay of Biscay on 6, 7 and 8 July.
 pub fn tempest_in_biscay() -> Sea {
@@ -72,6 +72,3 @@ pub fn busy_game(seed: u64, today: Int) -> Game {
 
   state
 }
-
-// Undoes line breaks and padding, so that a test can look for a sentence.
-pub fn flat(page: Str) -> Text { page.words().list().join(" ") }

@@ -1,19 +1,19 @@
 // A clerk who sits at the player's elbow and keeps a second set of books. He works from the offers,
 // the typed lines and the rules, and takes nothing from the game's policies, payments or ledger.
-import ./calendar { Day }
-import ./game { Game }
-import ./lanes { Lane }
-import ./ledger { Item, Posting }
-import ./money
-import ./news
-import ./offer { Offer }
-import ./policy { Line }
-import ./prose
-import ./sea { Storm }
-import ./session { Session, resume }
-import ./staged { flat }
-import ./table_talk
-import ./voyage { Voyage }
+import ../calendar { Day }
+import ../game { Game }
+import ../lanes { Lane }
+import ../ledger { Item, Posting }
+import ../money
+import ../news
+import ../offer { Offer }
+import ../policy { Line }
+import ../prose
+import ../sea { Storm }
+import ../session { Session, resume }
+import ../table_talk
+import ../voyage { Voyage }
+import ./printed { flat, flat_lines, pence, price_listed }
 
 // The first days of the months from July 1721 to June 1722.
 const month_starts: List<Day> = [0, 31, 62, 92, 123, 153, 184, 215, 243, 274, 304, 335]
@@ -108,19 +108,6 @@ pub fn Clerk.type_line(edit self, edit playing: Session, line: Str) -> Text {
 
 fn number(word: Str) -> Int { word.to_int() else panic("a number") }
 
-// Reads an amount such as "1,250 3s 6d", which may stop after the pounds or the shillings.
-fn pence(text: Str) -> Int {
-  parts = text.replace(",", "").replace("s", "").replace("d", "").words().list().map(number)
-  parts[0] * 240 + (parts.get(1) else 0) * 12 + (parts.get(2) else 0)
-}
-
-// Reads a ship's price from a page's list of overdue ships.
-pub fn price_listed(page: Str, ship: Str) -> Int {
-  (_, some(overdue)) = page.cut_text("\"pass\" costs") else panic("she's overdue")
-  row = overdue.lines().first_where(line => line.words().first() == ship) else panic("she's listed")
-  pence(row.split_text("£").last() else panic("the price is last"))
-}
-
 // Asks what the Widow wants, in a copy of the game.
 fn price_foreseen(game: Game, ship: Str, share: Str) -> Int {
   var asking = resume(game)
@@ -164,7 +151,7 @@ fn Clerk.note_move(edit self, before: Game, words: [Str], answer: Str) {
       }
     }
     ["pass", ship] if answer.starts_with("Old Quill counts") => {
-      amount = price_listed(news.book(before), ship)
+      amount = price_listed(news.book(before), number(ship))
       edit deal = @deals.first_where(each => each.offer.ship.number == number(ship))
         else panic("she was signed for")
       expect day > deal.offer.ship.passage.due() and 0 < amount <= deal.at_risk(day)
@@ -268,7 +255,7 @@ fn Clerk.check_warning(self, page: Str, day: Day) {
 }
 
 fn ship_rows(page: Str) -> List<Text> {
-  page.lines().map(flat).filter(row => row.words().first()?.to_int() is not none)
+  flat_lines(page).filter(row => row.words().first()?.to_int() is not none)
 }
 
 // The book has every ship at sea, and then those that could be passed on.
