@@ -1,12 +1,14 @@
 import ./lanes { Lane }
 import ./money { pounds }
 import ./session { Session }
+import ./testing/play { sign_for, wait_until }
 import ./testing/printed { flat, flat_lines }
 import ./testing/staged { passed, settled, signed }
 
 fn two_ships() -> Session {
   var playing = Session(7)
-  for line in ["quote 1 3", "sign 1 15", "quote 2 3", "sign 2 10"] { _ = playing.answer(line) }
+  _ = sign_for(edit playing, 1, 15, rate: 3)
+  _ = sign_for(edit playing, 2, 10, rate: 3)
   playing
 }
 
@@ -21,7 +23,7 @@ test "worst has each waters' largest gathering, and then the ships with no recko
     "Grand Banks 14 Jul No. 2 £590",
   ]
 
-  for _ in 0..5 { _ = playing.answer("next") }
+  _ = wait_until(edit playing, "5 Aug")
   expect flat_lines(playing.answer("worst")) == [
     "You have nothing at risk in any waters from tomorrow on.",
     "With no reckoning left: No. 2, £590.",

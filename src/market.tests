@@ -3,6 +3,7 @@ import ./lanes { Lane }
 import ./money { pounds }
 import ./sea { Storm, Weather }
 import ./session { Session }
+import ./testing/play { sign_for, sign_inspected, wait_until }
 import ./testing/printed { flat, price_listed }
 import ./testing/staged { tempest_in_biscay }
 
@@ -131,29 +132,10 @@ test "on every day that one in a thousand like her would be missing, he asks wha
   }
 }
 
-fn Session.take_unseen(edit self, number: Int, share: Int) {
-  _ = @answer("quote {number} 1")
-  expect @answer("sign {number} {share}").starts_with("You sign")
-}
-
-fn Session.take_inspected(edit self, number: Int, share: Int) {
-  _ = @answer("inspect {number}")
-  @take_unseen(number, share)
-}
-
-// Returns the last week's page.
-fn Session.wait_until(edit self, date: Str) -> Text {
-  loop {
-    page = @answer("next")
-    expect not @is_over()
-    if calendar.text(@game.today) == date { return page }
-  }
-}
-
 // Passes a ship on that day, and returns the price, which the weekly list, the book, the receipt
 // and the purse all agree on. `rating` is the receipt's last sentence.
 fn Session.pass_on(edit self, date: Str, number: Int, rating: Str) -> Int {
-  price = price_listed(@wait_until(date), number)
+  price = price_listed(wait_until(edit self, date), number)
   expect price_listed(@answer("book"), number) == price
 
   purse = @game.ledger.purse()
@@ -165,38 +147,38 @@ fn Session.pass_on(edit self, date: Str, number: Int, rating: Str) -> Int {
 
 test "a sound hull is cheaper than her age made her, and then costs the player nothing" {
   var playing = Session(6)
-  playing.take_inspected(3, 10)
-  _ = playing.wait_until("5 Aug")
+  _ = sign_inspected(edit playing, 3, 10)
+  _ = wait_until(edit playing, "5 Aug")
   expect playing.answer("pass 3").starts_with("Old Quill deals only in overdue ships")
   expect pounds(220) <= playing.pass_on("12 Aug", 3, "He rates her hull as sound.") <= pounds(280)
 
-  page = flat(playing.wait_until("26 Aug"))
+  page = flat(wait_until(edit playing, "26 Aug"))
   expect page.contains("24 Aug The Diligence (No. 3)")
   expect page.contains("Her underwriters owe £1,011 16s 11d, and you pay £0.")
 }
 
 test "a young ship with a rotten hull is priced as rotten" {
   var playing = Session(2)
-  playing.take_inspected(1, 10)
+  _ = sign_inspected(edit playing, 1, 10)
   expect pounds(205) <= playing.pass_on("12 Aug", 1, "He rates her hull as rotten.") <= pounds(255)
 }
 
 test "an old ship with a fair hull is priced as fair" {
   var playing = Session(5)
-  playing.take_inspected(2, 10)
+  _ = sign_inspected(edit playing, 2, 10)
   expect pounds(150) <= playing.pass_on("12 Aug", 2, "He rates her hull as fair.") <= pounds(200)
 }
 
 test "a sound hull with no excuse for being late is dearer than her age made her" {
   var playing = Session(31)
-  playing.take_inspected(3, 10)
+  _ = sign_inspected(edit playing, 3, 10)
   expect pounds(380) <= playing.pass_on("5 Aug", 3, "He rates her hull as sound.") <= pounds(400)
 }
 
 test "a ship in a treaty is priced by her hull, and then adds nothing to the Widow's payments" {
   var playing = Session(28)
   _ = playing.answer("treaty 250")
-  for number in [2, 3] { playing.take_inspected(number, 15) }
+  for number in [2, 3] { _ = sign_inspected(edit playing, number, 15) }
   expect pounds(465) <= playing.pass_on("5 Aug", 2, "He rates her hull as worn.") <= pounds(520)
 
   page = flat(playing.answer("retire"))
@@ -214,7 +196,7 @@ test "the same ships are priced by their ages if they weren't inspected" {
   )
 
   var playing = Session(u64(seed))
-  playing.take_unseen(number, 10)
+  _ = sign_for(edit playing, number, 10)
   rating = "He rates her by her age, since you haven't inspected her."
   expect money.text(playing.pass_on(date, number, rating)) == price
 }
@@ -227,7 +209,7 @@ test "a very late ship's price is still close to his rule's" {
   )
 
   var playing = Session(u64(seed))
-  _ = playing.wait_until(signed_on)
-  playing.take_inspected(number, 20)
-  expect pounds(low) <= price_listed(playing.wait_until(date), number) <= pounds(high)
+  _ = wait_until(edit playing, signed_on)
+  _ = sign_inspected(edit playing, number, 20)
+  expect pounds(low) <= price_listed(wait_until(edit playing, date), number) <= pounds(high)
 }

@@ -7,6 +7,7 @@ import ./policy { Loss }
 import ./risk { Risk }
 import ./sea { Sea, Storm, Weather }
 import ./session { Session, resume }
+import ./testing/play { sign_for, sign_inspected, wait_until }
 import ./testing/printed { flat }
 import ./verdict
 import ./voyage { Entry, Hull, Voyage }
@@ -117,11 +118,10 @@ test "secrets are kept in any game" (
 }
 
 test "old Quill names the hull of an overdue ship only if she was inspected" {
-  idle = Dealing { inspects: false, quote: :nothing, signs: false }
   inspects = each(true, false)
   var playing = Session(6)
-  playing.deal([idle, idle, Dealing { inspects, quote: :low, signs: true }])
-  for _ in 0..6 { _ = playing.answer("next") }
+  _ = if inspects { sign_inspected(edit playing, 3, 2) } else { sign_for(edit playing, 3, 2) }
+  _ = wait_until(edit playing, "12 Aug")
 
   seen = check_secrets(playing.game)
   expect seen.contains("Old Quill counts") and seen.contains("He rates her hull as") == inspects

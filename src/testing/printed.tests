@@ -25,8 +25,9 @@ pub fn account_rows(page: Str, title: Str) -> List<Int> {
   })
 }
 
-// Reads a ship's price from a page's list of overdue ships.
-pub fn price_listed(page: Str, number: Int) -> Int {
+// Reads a ship's price from the list of overdue ships. Of several weeks' pages, it reads the last.
+pub fn price_listed(pages: Str, number: Int) -> Int {
+  page = pages.split_text("\n== ").last() else panic("there's a page")
   (_, some(overdue)) = page.cut_text("\"pass\" costs") else panic("she's overdue")
   row = flat_lines(overdue).first_where(line => line.starts_with("{number} "))
     else panic("she's listed")
