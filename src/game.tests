@@ -14,6 +14,16 @@ pub fn with_purse(take game: Game, left: Pence) -> Game {
   game
 }
 
+// Games can't be compared with ==, because their random generators can't.
+pub fn is_same_game(take one: Game, take other: Game) -> Bool {
+  (one.sea, one.today, one.has_retired) == (other.sea, other.today, other.has_retired)
+    and (one.offers, one.inspections_left) == (other.offers, other.inspections_left)
+    and (one.risks, one.ledger) == (other.risks, other.ledger)
+    and (one.keep, one.repayments) == (other.keep, other.repayments)
+    and (one.ship_names, one.captains) == (other.ship_names, other.captains)
+    and one.rng.next() == other.rng.next()
+}
+
 test "an inspection costs a fee, and there's time for two a week" {
   var game = Game(1)
   expect game.inspect(1).is_inspected
