@@ -3,6 +3,7 @@ import ./money { Percent, pounds }
 import ./session { Session, resume }
 import ./testing/play { enter, sign_for, sign_inspected, wait_until }
 import ./testing/printed { flat, flat_lines }
+import ./testing/styles { played }
 
 fn Session.paid_for(self, number: Int) -> Int {
   @game.risks[@game.page_of(number)].cover?.price else panic("she's covered")
@@ -287,4 +288,15 @@ test "there's no warning for an overdue ship that's in no treaty" {
   expect enter(edit playing, "next").contains("Passing gives up the Widow's cover on No. 2.")
   receipt = enter(edit playing, "pass 3")
   expect receipt.starts_with("Old Quill counts") and not receipt.contains("Widow")
+}
+
+test "a treaty changes no ship's voyage, and nothing that her owner is paid" (seed: u64) {
+  set_time_limit(120s)
+  bare = played(seed, :careful)
+  covered = played(seed, :careful, 250)
+  for held in covered.risks {
+    twin = bare.risks.first_where(each => each.ship.number == held.ship.number) else continue
+    expect held.ship == twin.ship and held.premium == twin.premium
+    if not held.is_at_sea() and not twin.is_at_sea() { expect held.outcome == twin.outcome }
+  }
 }

@@ -1,3 +1,4 @@
+import ./game { Game }
 import ./testing/staged { tempest_in_biscay }
 
 const to_lisbon = Passage { lane: :lisbon, value: 240_000, sails: 1 }
@@ -35,6 +36,16 @@ test "a wreck is overdue for a week before it's known, and so are some ships tha
   is_late = voyages.filter(voyage => voyage.news_day > to_lisbon.due() + 7)
   expect is_late.count(voyage => voyage.is_lost) == voyages.count(voyage => voyage.is_lost)
   expect is_late.any(voyage => voyage.is_lost) and is_late.any(voyage => not voyage.is_lost)
+}
+
+test "word of a ship that's wrecked on 2 November, when she's due, comes by the 20th" {
+  var game = Game(23)
+  while game.today < 91 { game.pass_day() }
+  salamander = game.offers[0]
+  (_, voyage) = salamander.set_sail(game.sea)
+  due = salamander.ship.passage.due()
+  expect voyage.is_lost and voyage.log.last()?.day == due and calendar.text(due) == "2 Nov"
+  expect calendar.text(voyage.news_day) == "20 Nov"
 }
 
 test "ships that meet have the same weather in their logs" (seed: u16, ships: List<(Lane, Hull)>) {
