@@ -13,6 +13,7 @@ import ../sea { Storm }
 import ../session { Session, resume }
 import ../table_talk
 import ../voyage { Voyage }
+import ./play { enter }
 import ./printed { flat, flat_lines, pence, price_listed }
 
 // The first days of the months from July 1721 to June 1722.
@@ -109,68 +110,82 @@ pub fn Clerk.type_line(edit self, edit playing: Session, line: Str) -> Text {
 fn number(word: Str) -> Int { word.to_int() else panic("a number") }
 
 // Asks what the Widow wants, in a copy of the game.
-fn price_foreseen(game: Game, ship: Str, share: Str) -> Int {
+fn price_foreseen(game: Game, ship: Int, share: Int) -> Int {
   var asking = resume(game)
-  page = flat(asking.answer("worst {ship} {share}"))
+  page = enter(edit asking, "worst {ship} {share}")
   (_, some(rest)) = page.cut_text("price for her is £") else panic("she has a price")
   pence(rest.cut_text(", at a keep").0)
 }
 
+// A move that was refused leaves nothing to note.
 fn Clerk.note_move(edit self, before: Game, words: [Str], answer: Str) {
-  day = before.today
   match words {
-    ["inspect", ship] if answer.starts_with("You row out") => {
-      _ = @inspected.add(number(ship))
-      @postings.push(Posting { day, item: :inspection, amount: 1200 })
-    }
+    ["inspect", ship] if answer.starts_with("You row out") => @note_inspection(before, number(ship))
     ["treaty", keep] => @keep = keep.to_int()
-    ["quote", ship, rate] if answer.contains("You may sign") => @last_quotes[number(
-      ship
-    )] = if rate.contains(".") { number(rate.replace(".", "")) } else { number(rate) * 10 }
-    ["sign", ship, part] if answer.starts_with("You sign") => {
-      offer = before.offers.first_where(each => each.ship.number == number(ship))
-        else panic("she was at the table")
-      keep = if @inspected.has(number(ship)) { @keep } else { none }
-      deal = Deal { offer, share: number(part), voyage: offer.set_sail(before.sea).1, keep }
-      expect flat(table_talk.offers(before)).contains(deal.terms())
-      amount = deal.at_risk(day) * @last_quotes[number(ship)] / 1000
-      expect answer.contains(
-        "pocket {money.text(amount)}. If she's lost to a named cause, you owe "
-          + "{money.text(deal.at_risk(day))}."
-      )
-
-      @deals.push(deal)
-      @postings.push(Posting { day, item: :premium, amount })
-      expect answer.contains("won't cover her") == (@keep is not none and keep is none)
-      if keep is not none {
-        price = price_foreseen(before, ship, part)
-        expect answer.contains("price for her is {money.text(price)},")
-          and price <= deal.at_risk(day)
-        @postings.push(Posting { day, item: :treaty_premium, amount: price })
-        expect @purse(day) >= 0
-      }
+    ["quote", ship, rate] if answer.contains("You may sign") => @note_quote(number(ship), rate)
+    ["sign", ship, share] if answer.starts_with("You sign") => {
+      @note_signature(before, number(ship), number(share), answer)
     }
     ["pass", ship] if answer.starts_with("Old Quill counts") => {
-      amount = price_listed(news.book(before), number(ship))
-      edit deal = @deals.first_where(each => each.offer.ship.number == number(ship))
-        else panic("she was signed for")
-      expect day > deal.offer.ship.passage.due() and 0 < amount <= deal.at_risk(day)
-      expect answer.contains("your {money.text(amount)} twice")
-      expect answer.contains("The Widow's cover on her ends, with no refund. He rates her")
-        == (deal.keep is not none)
-      expect flat(answer).ends_with(
-        if @inspected.has(number(ship)) {
-          "He rates her hull as {deal.offer.set_sail(before.sea).0.name}."
-        } else {
-          "He rates her by her age, since you haven't inspected her."
-        }
-      )
-
-      deal.is_passed = true
-      @postings.push(Posting { day, item: :passing, amount })
+      @note_passing(before, number(ship), answer)
     }
     else => {}
   }
+}
+
+fn Clerk.note_inspection(edit self, before: Game, ship: Int) {
+  _ = @inspected.add(ship)
+  @postings.push(Posting { day: before.today, item: :inspection, amount: 1200 })
+}
+
+fn Clerk.note_quote(edit self, ship: Int, rate: Str) {
+  tenths = if rate.contains(".") { number(rate.replace(".", "")) } else { number(rate) * 10 }
+  @last_quotes[ship] = tenths
+}
+
+fn Clerk.note_signature(edit self, before: Game, ship: Int, share: Int, receipt: Str) {
+  day = before.today
+  offer =
+    before.offers.first_where(each => each.ship.number == ship) else panic("she was at the table")
+  keep = if @inspected.has(ship) { @keep } else { none }
+  deal = Deal { offer, share, voyage: offer.set_sail(before.sea).1, keep }
+  expect flat(table_talk.offers(before)).contains(deal.terms())
+  amount = deal.at_risk(day) * @last_quotes[ship] / 1000
+  expect receipt.contains(
+    "pocket {money.text(amount)}. If she's lost to a named cause, you owe "
+      + "{money.text(deal.at_risk(day))}."
+  )
+
+  @deals.push(deal)
+  @postings.push(Posting { day, item: :premium, amount })
+  expect receipt.contains("won't cover her") == (@keep is not none and keep is none)
+  if keep is none { return }
+
+  price = price_foreseen(before, ship, share)
+  expect receipt.contains("price for her is {money.text(price)},") and price <= deal.at_risk(day)
+  @postings.push(Posting { day, item: :treaty_premium, amount: price })
+  expect @purse(day) >= 0
+}
+
+fn Clerk.note_passing(edit self, before: Game, ship: Int, receipt: Str) {
+  day = before.today
+  amount = price_listed(news.book(before), ship)
+  edit deal =
+    @deals.first_where(each => each.offer.ship.number == ship) else panic("she was signed for")
+  expect day > deal.offer.ship.passage.due() and 0 < amount <= deal.at_risk(day)
+  expect receipt.contains("your {money.text(amount)} twice")
+  expect receipt.contains("The Widow's cover on her ends, with no refund. He rates her")
+    == (deal.keep is not none)
+  expect receipt.ends_with(
+    if @inspected.has(ship) {
+      "He rates her hull as {deal.offer.set_sail(before.sea).0.name}."
+    } else {
+      "He rates her by her age, since you haven't inspected her."
+    }
+  )
+
+  deal.is_passed = true
+  @postings.push(Posting { day, item: :passing, amount })
 }
 
 fn Clerk.note_news(edit self, day: Day, page: Str) {
