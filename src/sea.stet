@@ -71,6 +71,9 @@ pub const peaks: List<Wind> = [
   :tempest,
 ]
 
+// The days that a storm may stay in a column of the map. Each is equally likely.
+pub const stays: List<Int> = [2, 3]
+
 // Returns a sea with a fair wind everywhere.
 pub fn Sea.fair() -> Sea {
   Sea { skies: List.filled(days_per_year * Waters.all.size, Weather { wind: :fair }) }
@@ -109,7 +112,7 @@ pub fn wind_near(peak: Wind, rows_away: Int) -> Wind? {
 fn Sea.add_storm(edit self, storm: Storm, first_day: Day, edit rng: random.Rng) {
   var day = first_day, row = rng.below(lanes.rows)
   for column in 0..lanes.columns {
-    days = rng.between(2, 3)
+    days = stays[rng.below(stays.size)]
     for offset in -1..=1 {
       waters = lanes.waters_at(column, row + offset) else continue
       wind = wind_near(storm.peak, offset) else continue

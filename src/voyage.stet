@@ -16,9 +16,14 @@ pub table Hull | frailty: Int | leaks: Int | pace: F64 {
   rotten       | 280          | 50         | 0.92
 }
 
+fn Hull.storm_factor(self) -> F64 { F64(@frailty) / 100.0 }
+
 pub const fire_chance = 0.0005
-const fire_is_fatal = 0.5
-const leak_is_fatal = 0.6
+
+// A mishap that she survives takes this much of what she's still worth, in percent. Any part
+// between the two is equally likely.
+pub const least_damage = 10
+pub const most_damage = 40
 
 // The chances on each day, for a hull of ordinary frailty.
 pub data Effect { wreck: F64 = 0.0, damage: F64 = 0.0, headway: F64 }
@@ -29,6 +34,28 @@ pub table effect(wind: Wind) -> Effect {
   :gale    => Effect { wreck: 0.001, damage: 0.015, headway: 0.5 }
   :storm   => Effect { wreck: 0.008, damage: 0.06, headway: 0.1 }
   :tempest => Effect { wreck: 0.11, damage: 0.2, headway: 0.0 }
+}
+
+// All that can befall a ship, in the order that she risks them each day. Her voyage is drawn from
+// these, and old Quill and the Widow work out their prices from them. The odds on an offer use
+// measured figures, so odds.stet may need measuring again after a change here.
+pub table Danger | cause: Cause | fatal_chance: F64 {
+  storm_wreck    | :storm       | 1.0
+  storm_damage   | :storm       | 0.0
+  pirates        | :pirates     | 1.0
+  fire           | :fire        | 0.5
+  leak           | :leak        | 0.6
+}
+
+// Returns the chance that it strikes on one day, if she's spared the dangers before it.
+pub fn Danger.chance(self, hull: Hull, waters: Waters, wind: Wind) -> F64 {
+  match self {
+    :storm_wreck => effect(wind).wreck * hull.storm_factor()
+    :storm_damage => effect(wind).damage * hull.storm_factor()
+    :pirates => waters.piracy
+    :fire => fire_chance
+    :leak => F64(hull.leaks) / 10_000.0
+  }
 }
 
 // Returns the chance that she makes a day's run.
@@ -57,24 +84,18 @@ pub fn Voyage.losses(self) -> List<Loss> { @log.filter_map(entry => entry.loss) 
 
 pub data Mishap { cause: Cause, is_fatal: Bool }
 
+// One draw more or fewer would change every seed's fates. So none is made for a storm's dangers in
+// other weather, or for whether a danger is fatal when that's certain.
 fn draw_mishap(hull: Hull, waters: Waters, wind: Wind, edit rng: random.Rng) -> Mishap? {
   claim if result is some(mishap) and mishap.cause == :storm { wind.is_stormy() }
 
-  if wind.is_stormy() {
-    frailty = F64(hull.frailty) / 100.0
-    if rng.chance(effect(wind).wreck * frailty) { return Mishap { cause: :storm, is_fatal: true } }
-    if rng.chance(effect(wind).damage * frailty) {
-      return Mishap { cause: :storm, is_fatal: false }
-    }
-  }
+  for danger in Danger.all {
+    if danger.cause == :storm and not wind.is_stormy() { continue }
+    if not rng.chance(danger.chance(hull, waters, wind)) { continue }
 
-  if rng.chance(waters.piracy) { return Mishap { cause: :pirates, is_fatal: true } }
-  if rng.chance(fire_chance) {
-    return Mishap { cause: :fire, is_fatal: rng.chance(fire_is_fatal) }
-  }
-
-  if rng.chance(F64(hull.leaks) / 10_000.0) {
-    return Mishap { cause: :leak, is_fatal: rng.chance(leak_is_fatal) }
+    fatal = danger.fatal_chance
+    is_fatal = if 0.0 < fatal < 1.0 { rng.chance(fatal) } else { fatal == 1.0 }
+    return Mishap { cause: danger.cause, is_fatal }
   }
 
   none
@@ -82,19 +103,11 @@ fn draw_mishap(hull: Hull, waters: Waters, wind: Wind, edit rng: random.Rng) -> 
 
 // Returns all that draw_mishap can give, with the chance of each.
 pub fn mishap_chances(hull: Hull, waters: Waters, wind: Wind) -> List<(Mishap?, F64)> {
-  frailty = F64(hull.frailty) / 100.0
-  dangers = [
-    (Cause.storm, effect(wind).wreck * frailty, 1.0),
-    (Cause.storm, effect(wind).damage * frailty, 0.0),
-    (Cause.pirates, waters.piracy, 1.0),
-    (Cause.fire, fire_chance, fire_is_fatal),
-    (Cause.leak, F64(hull.leaks) / 10_000.0, leak_is_fatal),
-  ]
-
-  // She meets a danger only if she was spared those before it.
   var chances = List<(Mishap?, F64)>(), spared = 1.0
-  for (cause, chance, fatal) in dangers {
-    struck = spared * chance
+  for danger in Danger.all {
+    cause = danger.cause
+    fatal = danger.fatal_chance
+    struck = spared * danger.chance(hull, waters, wind)
     if struck * fatal > 0.0 {
       chances.push((Mishap { cause, is_fatal: true }, struck * fatal))
     }
@@ -112,7 +125,7 @@ pub fn mishap_chances(hull: Hull, waters: Waters, wind: Wind) -> List<(Mishap?, 
 
 // Returns the part of her worth that draw_loss takes on average.
 pub fn Mishap.average_loss(self) -> F64 {
-  if @is_fatal { 1.0 } else { 0.25 }
+  if @is_fatal { 1.0 } else { F64(least_damage + most_damage) / 2.0 / 100.0 }
 }
 
 // `worth` is what's left of the ship's value.
@@ -120,7 +133,8 @@ fn draw_loss(mishap: Mishap, worth: Pence, edit rng: random.Rng) -> Loss {
   claim result.cause == mishap.cause and result.amount <= worth
   claim if mishap.is_fatal { result.amount == worth }
 
-  amount = if mishap.is_fatal { worth } else { rng.between(worth / 10, worth * 2 / 5) }
+  if mishap.is_fatal { return Loss { cause: mishap.cause, amount: worth } }
+  amount = rng.between(worth * least_damage / 100, worth * most_damage / 100)
   Loss { cause: mishap.cause, amount }
 }
 

@@ -6,7 +6,7 @@ import ./money { Pence }
 import ./odds
 import ./policy { Cause }
 import ./sea { Wind }
-import ./voyage { Hull, Passage }
+import ./voyage { Danger, Hull, Passage }
 
 // All that she knows of a ship.
 pub data Venture { passage: Passage, hull: Hull, at_risk: Pence }
@@ -26,24 +26,24 @@ const severities = [18, 32, 46, 100]
 // the long spell or all get the short one, so that it's likelier to wreck several of them together.
 data Spell { peak: Wind, days: Int }
 
-// Each kind of storm, with its chance. Two days and three are equally likely.
+// Each kind of storm, with its chance.
 const spells: List<(Spell, F64)> = sea.peaks.chunks_by(peak => peak).flat_map(alike => {
-  [2, 3].map(days => (Spell { peak: alike[0], days }, F64(alike.size) / F64(sea.peaks.size) / 2.0))
+  chance = F64(alike.size) / F64(sea.peaks.size) / F64(sea.stays.size)
+  sea.stays.map(days => (Spell { peak: alike[0], days }, chance))
 })
 
-// Returns the chance of each severity, for a ship that's this many rows from a storm's track.
-fn blows(hull: Hull, spell: Spell, rows_away: Int) -> [F64; 4] {
-  wind = sea.wind_near(spell.peak, rows_away) else return [0.0; 4]
-  frailty = F64(hull.frailty) / 100.0
-  damage = voyage.effect(wind).damage * frailty
-  afloat = (1.0 - voyage.effect(wind).wreck * frailty).powi(spell.days)
+// A ship on one day. `intact` is how much of her is likely to be left to lose.
+data Position { hull: Hull, waters: Waters, intact: F64 }
+
+// Returns the chance of each severity, from a storm whose track is in this row as it passes her.
+fn Position.blows(self, spell: Spell, row: Int) -> [F64; 4] {
+  wind = sea.wind_near(spell.peak, row - @waters.row) else return [0.0; 4]
+  damage = Danger.storm_damage.chance(@hull, @waters, wind)
+  afloat = (1.0 - Danger.storm_wreck.chance(@hull, @waters, wind)).powi(spell.days)
   once = F64(spell.days) * damage * (1.0 - damage).powi(spell.days - 1)
   oftener = 1.0 - (1.0 - damage).powi(spell.days) - once
   [afloat * once / 2.0, afloat * once / 2.0, afloat * oftener, 1.0 - afloat]
 }
-
-// A ship on one day. `intact` is how much of her is likely to be left to lose.
-data Position { hull: Hull, waters: Waters, intact: F64 }
 
 // Returns one for each day that she's likely to be out, which is longer in a stormy season or
 // with a bad hull.
@@ -66,9 +66,7 @@ fn Position.blows_from(self, spell: Spell, column: Int, row: Int) -> [F64; 4] {
   var chances = [0.0; 4]
   for her_row in 0..lanes.rows {
     weight = (1.0 - kept) / F64(lanes.rows) + if her_row == row { kept } else { 0.0 }
-    for at, chance in blows(@hull, spell, her_row - @waters.row) {
-      chances[at] += chance * weight * @intact
-    }
+    for at, chance in @blows(spell, her_row) { chances[at] += chance * weight * @intact }
   }
 
   chances
@@ -119,7 +117,7 @@ fn forecast(passage: Passage, hull: Hull, others: [Venture], keep: Pence) -> [Bu
           burden = with_ship(burden, at_risk, chances, keep)
         }
 
-        for severity, chance in blows(hull, spell, row - here.waters.row) {
+        for severity, chance in here.blows(spell, row) {
           for used, weight in burden { expected[severity][used] += weight * chance }
         }
       }
