@@ -19,8 +19,29 @@ const holds_course = 0.85  // the chance of that for a storm, from one column to
 
 const markup = 1.18
 
-// What one storm can take of a ship, in percent: a light blow, a heavy one, several, or a wreck.
-const severities = [18, 32, 46, 100]
+// One blow takes between voyage.least_damage and voyage.most_damage of a ship. She calls it light
+// or heavy by which half of that range it's in, and takes the middle of that half, in whole
+// percent.
+const average_blow = (voyage.least_damage + voyage.most_damage) / 2
+const quarter_of_range = (voyage.most_damage - voyage.least_damage) / 4
+const light_blow = average_blow - quarter_of_range
+const heavy_blow = average_blow + quarter_of_range
+
+// A second blow takes its part of what the first has left, and now and then there's a third.
+const allowance_for_third_blow = 3
+
+const several_blows =
+  average_blow + (100 - average_blow) * average_blow / 100 + allowance_for_third_blow
+
+const wreck = 100
+
+// What one storm can take of a ship, in percent.
+const severities = [light_blow, heavy_blow, several_blows, wreck]
+expect severities == [18, 32, 46, 100]
+
+// The chance of each of the severities, for one ship in one storm.
+type Chances = [F64; severities.size]
+const unscathed: Chances = [0.0; severities.size]
 
 // A kind of storm, which stays in each waters for this many days. The ships that meet it all get
 // the long spell or all get the short one, so that it's likelier to wreck several of them together.
@@ -36,8 +57,8 @@ const spells: List<(Spell, F64)> = sea.peaks.chunks_by(peak => peak).flat_map(al
 data Position { hull: Hull, waters: Waters, intact: F64 }
 
 // Returns the chance of each severity, from a storm whose track is in this row as it passes her.
-fn Position.blows(self, spell: Spell, row: Int) -> [F64; 4] {
-  wind = sea.wind_near(spell.peak, row - @waters.row) else return [0.0; 4]
+fn Position.blows(self, spell: Spell, row: Int) -> Chances {
+  wind = sea.wind_near(spell.peak, row - @waters.row) else return unscathed
   damage = Danger.storm_damage.chance(@hull, @waters, wind)
   afloat = (1.0 - Danger.storm_wreck.chance(@hull, @waters, wind)).powi(spell.days)
   once = F64(spell.days) * damage * (1.0 - damage).powi(spell.days - 1)
@@ -60,43 +81,54 @@ fn positions(passage: Passage, hull: Hull) -> List<Position> {
   })
 }
 
-// Returns the chance of each severity, from a storm whose track is in this row at that column.
-fn Position.blows_from(self, spell: Spell, column: Int, row: Int) -> [F64; 4] {
+// Returns the chance of each severity, from a storm whose track is in this row at that column. It
+// may have veered between there and her own column.
+fn Position.blows_from(self, spell: Spell, column: Int, row: Int) -> Chances {
   kept = holds_course.powi((@waters.column - column).abs())
-  var chances = [0.0; 4]
-  for her_row in 0..lanes.rows {
-    weight = (1.0 - kept) / F64(lanes.rows) + if her_row == row { kept } else { 0.0 }
-    for at, chance in @blows(spell, her_row) { chances[at] += chance * weight * @intact }
+  var chances = unscathed
+  for row_here in 0..lanes.rows {
+    weight = (1.0 - kept) / F64(lanes.rows) + if row_here == row { kept } else { 0.0 }
+    for at, chance in @blows(spell, row_here) { chances[at] += chance * weight * @intact }
   }
 
   chances
 }
 
-// The chance that a storm's costs have used up each number of twentieths of the keep.
+// She reckons a storm's cost in steps, and this many make up the keep.
 const keep_steps = 20
-type Burden = [F64; 21]
 
-// Returns the burden with one more ship. A cost that's between two steps is shared between them.
-fn with_ship(burden: Burden, at_risk: Pence, chances: [F64; 4], keep: Pence) -> Burden {
-  var after = burden
+// How many storms can be expected to have used up each number of steps, from none to the whole
+// keep. These are counts, which needn't add up to one as chances would.
+type StormCounts = [F64; keep_steps + 1]
+const no_storms: StormCounts = [0.0; keep_steps + 1]
+
+// Returns the counts once one more ship's losses are added to each storm's cost. A cost that's
+// between two steps is shared between them.
+fn with_ship(counts: StormCounts, at_risk: Pence, chances: Chances, keep: Pence) -> StormCounts {
+  var after = counts
   for severity, chance in chances {
     cost = at_risk * severities[severity] / 100 * keep_steps
     steps = cost / keep
     fraction = F64(cost % keep) / F64(keep)
-    for used, before in burden {
-      after[used] -= before * chance
-      after[min(used + steps, keep_steps)] += before * chance * (1.0 - fraction)
-      after[min(used + steps + 1, keep_steps)] += before * chance * fraction
+    for used, count in counts {
+      after[used] -= count * chance
+      after[min(used + steps, keep_steps)] += count * chance * (1.0 - fraction)
+      after[min(used + steps + 1, keep_steps)] += count * chance * fraction
     }
   }
 
   after
 }
 
-// Returns how often a storm can be expected to strike her with each severity, for each part of the
-// keep that the other ships use up in the same storm.
-fn forecast(passage: Passage, hull: Hull, others: [Venture], keep: Pence) -> [Burden; 4] {
-  var fleet = Map<Day, List<(Position, Pence)>>(), expected: [Burden; 4] = [[0.0; 21]; 4]
+// For each severity, counts the storms that can be expected to strike her so, by how much of the
+// keep the other ships use up in the same storm.
+fn forecast(
+  passage: Passage,
+  hull: Hull,
+  others: [Venture],
+  keep: Pence,
+) -> [StormCounts; severities.size] {
+  var fleet = Map<Day, List<(Position, Pence)>>(), expected = [no_storms; severities.size]
   for other in others {
     for days_out, there in positions(other.passage, other.hull) {
       fleet.get_or_insert(other.passage.sails + days_out, []).push((there, other.at_risk))
@@ -106,19 +138,19 @@ fn forecast(passage: Passage, hull: Hull, others: [Venture], keep: Pence) -> [Bu
   for days_out, here in positions(passage, hull) {
     day = passage.sails + days_out
     company = fleet.get_or_insert(day, [])
-    storms = sea.storminess(day) * here.intact / F64(lanes.rows)
+    storms_per_row = sea.storminess(day) * here.intact / F64(lanes.rows)
     for (spell, likelihood) in spells {
       for row in 0..lanes.rows {
         if sea.wind_near(spell.peak, row - here.waters.row) is none { continue }
-        var burden: Burden = [0.0; 21]
-        burden[0] = storms * likelihood
+        var counts = no_storms
+        counts[0] = storms_per_row * likelihood
         for (there, at_risk) in company {
           chances = there.blows_from(spell, here.waters.column, row)
-          burden = with_ship(burden, at_risk, chances, keep)
+          counts = with_ship(counts, at_risk, chances, keep)
         }
 
         for severity, chance in here.blows(spell, row) {
-          for used, weight in burden { expected[severity][used] += weight * chance }
+          for used, count in counts { expected[severity][used] += count * chance }
         }
       }
     }
@@ -128,17 +160,17 @@ fn forecast(passage: Passage, hull: Hull, others: [Venture], keep: Pence) -> [Bu
 }
 
 // One way for a storm to strike her: it takes `percent` of her, when `room` is left in the keep.
-// `weight` is its chance in trillionths, with the Widow's profit added.
+// `weight` is how often that can be expected, in trillionths, with the Widow's profit added.
 data Strike { weight: Size, percent: Size, room: Pence }
 const trillion = 1_000_000_000_000
 
 // None of these depends on the player's share of her.
 fn strikes(passage: Passage, hull: Hull, others: [Venture], keep: Pence) -> List<Strike> {
   var found = List<Strike>()
-  for severity, burden in forecast(passage, hull, others, keep) {
-    for used, chance in burden {
+  for severity, counts in forecast(passage, hull, others, keep) {
+    for used, count in counts {
       found.push(Strike {
-        weight: (chance * markup * F64(trillion)).to_int() else panic("a chance is a small number"),
+        weight: (count * markup * F64(trillion)).to_int() else panic("a count is a small number"),
         percent: severities[severity],
         room: keep * (keep_steps - used) / keep_steps,
       })
