@@ -76,8 +76,8 @@ pub type Game {
 
   // For each storm and treaty, the Widow has repaid just its known cost above the keep.
   claim every keep: Keep, storm: Storm {
-    treaty.total_for(@repayments, keep, storm)
-      == max(treaty.cost_to(@risks, keep, storm) - keep * 240, 0)
+    treaty.spec_repaid(@repayments, keep, storm)
+      == max(treaty.spec_cost_on_treaty(@risks, keep, storm) - keep * 240, 0)
   }
 
   // Nothing changes the weather or rewrites the ledger, and each posting is dated as it's made.
@@ -399,7 +399,8 @@ pub fn Game.pass_day(edit self) {
   }
 
   prove every keep: Keep, storm: Storm {
-    treaty.earlier_cost_to(@risks, keep, storm, @today) == treaty.cost_to(old @risks, keep, storm)
+    treaty.spec_earlier_cost_on_treaty(@risks, keep, storm, @today)
+      == treaty.spec_cost_on_treaty(old @risks, keep, storm)
   } by {
     treaty.earlier_costs_stand(old @risks, @risks, @today, keep, storm)
   }

@@ -200,7 +200,7 @@ fn treaty_page(game: Game, keep: Keep) -> Text {
 
   var rows: List<List<Text>> = [["Storm", "Known cost", "Repaid"]]
   for storm in met {
-    cost = treaty.known_cost(ships, keep, storm)
+    cost = treaty.cost_on_treaty(ships, keep, storm)
     repaid = treaty.repaid(game.repayments, keep, storm)
     if cost > 0 {
       rows.push([storm.title(), money.text(cost), money.text(repaid)])

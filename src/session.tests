@@ -204,7 +204,7 @@ test "one repayment covers two ships whose news comes on the same day" {
   expect session.game.repayments.any(
     repayment => 2 <= session.game.risks.count(risk => {
       risk.outcome?.voyage.news_day == repayment.day
-        and storms.known_cost(repayment.storm, risk) > 0
+        and storms.cost_on_ship(repayment.storm, risk) > 0
     })
   )
 }

@@ -32,8 +32,9 @@ pub fn tracks(sea: Sea, risks: [Risk], first: Day, last: Day) -> Map<Storm, Trac
 // ship that it struck.
 pub data Toll { met: Size = 0, struck: List<Text> = [], cost: Pence = 0, last_news: Day = 0 }
 
-// Returns the part of the player's payment that this storm is to blame for.
-fn cost_of(storm: Storm, risk: Risk, outcome: Outcome) -> Pence? {
+// Returns the part of the player's payment that this storm is to blame for, or none if it did her
+// no damage.
+fn cost_if_struck(storm: Storm, risk: Risk, outcome: Outcome) -> Pence? {
   damage = outcome.voyage.log.sum(entry => {
     if entry.weather.storm == storm and entry.loss?.cause == :storm {
       entry.amount_lost()
@@ -48,7 +49,7 @@ fn cost_of(storm: Storm, risk: Risk, outcome: Outcome) -> Pence? {
 }
 
 // A storm is to blame for the same part of the player's payment as it did of the covered damage.
-pub spec fn blame(storm: Storm, risk: Risk) -> Int {
+pub spec fn spec_cost_on_ship(storm: Storm, risk: Risk) -> Int {
   claim result >= 0
 
   outcome = risk.outcome else return 0
@@ -65,12 +66,13 @@ pub spec fn blame(storm: Storm, risk: Risk) -> Int {
   risk.claim_paid() * damage / covered
 }
 
-// Returns what the news has blamed on this storm, which is nothing until there's news of her.
-pub fn known_cost(storm: Storm, risk: Risk) -> Pence {
-  claim result == blame(storm, risk)
+// Returns what this storm has cost the player on one ship, which is nothing until there's news of
+// her.
+pub fn cost_on_ship(storm: Storm, risk: Risk) -> Pence {
+  claim result == spec_cost_on_ship(storm, risk)
 
   outcome = risk.outcome else return 0
-  cost_of(storm, risk, outcome) else 0
+  cost_if_struck(storm, risk, outcome) else 0
 }
 
 // Returns the storms in her log, in the order that she met them.
@@ -89,7 +91,7 @@ pub fn tolls(risks: [Risk]) -> Map<Storm, Toll> {
     for storm in met_by(outcome) {
       edit toll = found.get_or_insert(storm, Toll {})
       toll.met += 1
-      cost = cost_of(storm, risk, outcome) else continue
+      cost = cost_if_struck(storm, risk, outcome) else continue
       toll.struck.push(risk.ship.name)
       toll.cost += cost
       toll.last_news = max(toll.last_news, outcome.voyage.news_day)

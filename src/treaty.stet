@@ -86,40 +86,50 @@ proof fn crowds_look_alike(risks: [Risk], twins: [Risk], keep: Keep) {
 
 pub data Repayment { day: Day, keep: Keep, storm: Storm, amount: Pence }
 
-pub spec fn cost_to(risks: [Risk], keep: Keep, storm: Storm) -> Int {
-  risks.sum(held => if held.cover?.keep == keep { storms.blame(storm, held) } else { 0 })
+// The claims go by each `spec_` function, so it's kept apart from the code of the same name.
+pub spec fn spec_cost_on_treaty(risks: [Risk], keep: Keep, storm: Storm) -> Int {
+  risks.sum(held => if held.cover?.keep == keep {
+    storms.spec_cost_on_ship(storm, held)
+  } else {
+    0
+  })
 }
 
 // Leaves out the ships whose news came today.
-pub spec fn earlier_cost_to(risks: [Risk], keep: Keep, storm: Storm, today: Day) -> Int {
+pub spec fn spec_earlier_cost_on_treaty(
+  risks: [Risk],
+  keep: Keep,
+  storm: Storm,
+  today: Day,
+) -> Int {
   risks.sum(held => {
     if held.cover?.keep == keep and held.outcome?.voyage.news_day != today {
-      storms.blame(storm, held)
+      storms.spec_cost_on_ship(storm, held)
     } else {
       0
     }
   })
 }
 
-pub spec fn total_for(repayments: [Repayment], keep: Keep, storm: Storm) -> Int {
+pub spec fn spec_repaid(repayments: [Repayment], keep: Keep, storm: Storm) -> Int {
   repayments.sum(each => if each.keep == keep and each.storm == storm { each.amount } else { 0 })
 }
 
 // Returns what this storm is known to have cost the player, on the ships of this treaty.
-pub fn known_cost(risks: [Risk], keep: Keep, storm: Storm) -> Pence {
-  claim result == cost_to(risks, keep, storm)
+pub fn cost_on_treaty(risks: [Risk], keep: Keep, storm: Storm) -> Pence {
+  claim result == spec_cost_on_treaty(risks, keep, storm)
 
-  risks.sum(held => if held.cover?.keep == keep { storms.known_cost(storm, held) } else { 0 })
+  risks.sum(held => if held.cover?.keep == keep { storms.cost_on_ship(storm, held) } else { 0 })
 }
 
 pub fn repaid(repayments: [Repayment], keep: Keep, storm: Storm) -> Pence {
-  claim result == total_for(repayments, keep, storm)
+  claim result == spec_repaid(repayments, keep, storm)
 
   repayments.sum(each => if each.keep == keep and each.storm == storm { each.amount } else { 0 })
 }
 
 spec fn owed(risks: [Risk], earlier: [Repayment], keep: Keep, storm: Storm) -> Int {
-  max(cost_to(risks, keep, storm) - keep * 240 - total_for(earlier, keep, storm), 0)
+  max(spec_cost_on_treaty(risks, keep, storm) - keep * 240 - spec_repaid(earlier, keep, storm), 0)
 }
 
 // Says that `due` has all that's owed for each storm, or else has nothing for it because today's
@@ -132,10 +142,10 @@ spec fn is_done_up_to(
   today: Day,
 ) -> Bool {
   count <= risks.size and every keep: Keep, storm: Storm {
-    total_for(due, keep, storm) == owed(risks, earlier, keep, storm)
-      or (total_for(due, keep, storm) == 0
-        and cost_to(risks[..count], keep, storm)
-          == earlier_cost_to(risks[..count], keep, storm, today))
+    spec_repaid(due, keep, storm) == owed(risks, earlier, keep, storm)
+      or (spec_repaid(due, keep, storm) == 0
+        and spec_cost_on_treaty(risks[..count], keep, storm)
+          == spec_earlier_cost_on_treaty(risks[..count], keep, storm, today))
   }
 }
 
@@ -145,10 +155,10 @@ pub fn repayments_due(risks: [Risk], earlier: [Repayment], today: Day) -> List<R
 
   // Where she was square before today's news, she's square after it.
   claim every keep: Keep, storm: Storm {
-    if total_for(earlier, keep, storm)
-        == max(earlier_cost_to(risks, keep, storm, today) - keep * 240, 0) {
-      total_for(earlier, keep, storm) + total_for(result, keep, storm)
-        == max(cost_to(risks, keep, storm) - keep * 240, 0)
+    if spec_repaid(earlier, keep, storm)
+        == max(spec_earlier_cost_on_treaty(risks, keep, storm, today) - keep * 240, 0) {
+      spec_repaid(earlier, keep, storm) + spec_repaid(result, keep, storm)
+        == max(spec_cost_on_treaty(risks, keep, storm) - keep * 240, 0)
     }
   }
 
@@ -162,18 +172,18 @@ pub fn repayments_due(risks: [Risk], earlier: [Repayment], today: Day) -> List<R
     if outcome.voyage.news_day != today { continue }
     met = storms.met_by(outcome)
     prove every storm: Storm {
-      if not met.has(storm) { storms.blame(storm, held) == 0 }
+      if not met.has(storm) { storms.spec_cost_on_ship(storm, held) == 0 }
     }
 
     for storm in met {
       invariant is_done_up_to(at, risks, earlier, due, today)
       invariant every done: Storm {
         if met.has(done) and not _rest.has(done) {
-          total_for(due, keep, done) == owed(risks, earlier, keep, done)
+          spec_repaid(due, keep, done) == owed(risks, earlier, keep, done)
         }
       }
 
-      excess = known_cost(risks, keep, storm) - money.pounds(keep)
+      excess = cost_on_treaty(risks, keep, storm) - money.pounds(keep)
       amount = excess - repaid(earlier, keep, storm) - repaid(due, keep, storm)
       if amount > 0 { due.push(Repayment { day: today, keep, storm, amount }) }
     }
@@ -195,7 +205,8 @@ pub proof fn earlier_costs_stand(
     held.is_later(before[at]) and held.is_up_to_date(today) and before[at].is_up_to_date(today - 1)
   }
 
-  claim earlier_cost_to(after, keep, storm, today) == cost_to(before, keep, storm)
+  claim spec_earlier_cost_on_treaty(after, keep, storm, today)
+    == spec_cost_on_treaty(before, keep, storm)
 
   count = after.size
   if count > 0 {

@@ -181,12 +181,12 @@ fn strikes(passage: Passage, hull: Hull, others: [Venture], keep: Pence) -> List
 }
 
 fn expected_payment(ways: [Strike], at_risk: Pence) -> Int {
-  claim result == exact_payment(ways, at_risk)
+  claim result == spec_expected_payment(ways, at_risk)
 
   ways.sum(strike => strike.weight * max(at_risk * strike.percent / 100 - strike.room, 0))
 }
 
-spec fn exact_payment(ways: [Strike], at_risk: Int) -> Int {
+spec fn spec_expected_payment(ways: [Strike], at_risk: Int) -> Int {
   ways.sum(strike => strike.weight * max(at_risk * strike.percent / 100 - strike.room, 0))
 }
 
@@ -207,7 +207,7 @@ pub fn price(ship: Venture, others: [Venture], keep: Pence) -> Pence {
 proof fn more_at_risk_never_pays_less(ways: [Strike], smaller: Pence, larger: Pence) {
   require smaller <= larger
 
-  claim exact_payment(ways, smaller) <= exact_payment(ways, larger)
+  claim spec_expected_payment(ways, smaller) <= spec_expected_payment(ways, larger)
 
   last = ways.last() else return
   more_at_risk_never_pays_less(ways[..ways.size - 1], smaller, larger)

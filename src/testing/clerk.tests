@@ -37,7 +37,7 @@ fn Deal.bill(self) -> Int {
 }
 
 // A storm is blamed for as much of the bill as it did of the covered damage.
-fn Deal.blame(self, storm: Storm) -> Int {
+fn Deal.cost_on_ship(self, storm: Storm) -> Int {
   var damage = 0
   for entry in @voyage.log {
     if entry.loss is some(loss) and loss.cause == :storm and entry.weather.storm == storm {
@@ -200,14 +200,14 @@ fn Clerk.note_news(edit self, day: Day, page: Str) {
   }
 }
 
-fn Clerk.known_cost(self, keep: Int, storm: Storm, day: Int) -> Int {
+fn Clerk.cost_on_treaty(self, keep: Int, storm: Storm, day: Int) -> Int {
   @deals
     .filter(deal => deal.keep == keep and deal.voyage.news_day <= day)
-    .sum(deal => deal.blame(storm))
+    .sum(deal => deal.cost_on_ship(storm))
 }
 
 fn Clerk.excess(self, keep: Int, storm: Storm, day: Int) -> Int {
-  max(@known_cost(keep, storm, day) - keep * 240, 0)
+  max(@cost_on_treaty(keep, storm, day) - keep * 240, 0)
 }
 
 // Returns each keep with each storm that its ships met, for the ships heard of in these days.
@@ -248,7 +248,7 @@ fn Clerk.check_treaties(self, page: Str, day: Day) {
     }
 
     for (_, storm) in @treaty_storms(0, day) {
-      cost = @known_cost(keep, storm, day)
+      cost = @cost_on_treaty(keep, storm, day)
       row = "{storm.title()} {money.text(cost)} {money.text(@excess(keep, storm, day))}"
       expect if cost > 0 { part.contains(row) } else { not part.contains(storm.title()) }
     }
