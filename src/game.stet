@@ -224,17 +224,19 @@ fn Game.cover_for(self, offered: Offer, share: Share) -> Cover? {
 // How things would stand if the player signed for a share of a ship.
 pub data Prospect { ship: Ship, at_risk: Pence, cover: Cover?, purse: Int }
 
-// The purse has the premium only if a price has been agreed.
+// `worst` shows this and `sign` goes by it, so that they can't disagree. The purse has the premium
+// only if a price has been agreed.
 pub fn Game.prospect(self, number: Int, share: Share) -> Prospect {
   claim succeeds == (@seat(number) is some(at) and share <= @offers[at].slip.open_share())
   claim if succeeds and @seat(number) is some(at) { result.cover == @cover_for(@offers[at], share) }
 
   offered = @offers[@seat_of(number)]
-  open = offered.slip.open_share()
-  if share > open { fail Refusal.share_too_large(open) }
+  if not offered.slip.has_room_for(share) {
+    fail Refusal.share_too_large(offered.slip.open_share())
+  }
 
   at_risk = risk.part_of(offered.ship.passage.value, share)
-  premium = if offered.talks is :agreed(rate) { money.price(at_risk, rate) } else { 0 }
+  premium = if offered.talks is :agreed(rate) { risk.premium_for(offered, rate, share) } else { 0 }
   cover = @cover_for(offered, share)
   purse = @ledger.purse() + premium - (cover?.price else 0)
   Prospect { ship: offered.ship, at_risk, cover, purse }
@@ -277,18 +279,25 @@ pub fn Game.sign(edit self, number: Int, share: Share) -> Risk {
     result.cover?.keep == (if result.inspected_hull is not none { @keep } else { none })
   }
 
+  // The deal is the one that was forecast.
+  claim if succeeds
+      and before.prospect(number, share) returns forecast
+      and @ledger.purse() returns purse {
+    result.at_risk() == forecast.at_risk and purse == forecast.purse
+  }
+
   // Paying the Widow never ruins the player.
   claim if succeeds and before.ledger.purse() >= 0 { @ledger.purse() >= 0 }
   claim identical(self, Game { ..before, offers: @offers, risks: @risks, ledger: @ledger })
 
   seat = @seat_of(number)
   :agreed(rate) = @offers[seat].talks else fail Refusal.no_price_agreed
-  signed = risk.underwrite(@offers[seat], rate, share, @sea, @cover_for(@offers[seat], share))
-    else fail Refusal.share_too_large(@offers[seat].slip.open_share())
-  if signed.cover is some(cover) and cover.price > @ledger.purse() + signed.premium {
+  forecast = @prospect(number, share)
+  if forecast.cover is some(cover) and forecast.purse < 0 {
     fail Refusal.cannot_afford_cover(cover.price)
   }
 
+  signed = risk.underwrite(@offers[seat], rate, share, @sea, forecast.cover)
   _ = @offers.remove(seat)
   @ledger.post(@today, :premium, signed.premium)
   if signed.cover is some(cover) { @ledger.post(@today, :treaty_premium, cover.price) }

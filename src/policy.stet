@@ -31,13 +31,15 @@ pub fn Slip.open_share(self) -> Int {
   100 - @lines.sum(line => line.share)
 }
 
+pub fn Slip.has_room_for(self, share: Share) -> Bool { share <= @open_share() }
+
 // Adds a line, or returns false if there isn't room for it.
 pub fn Slip.sign(edit self, line: Line) -> Bool {
   claim result == (old @lines.sum(each => each.share) + line.share <= 100)
   claim @lines == if result { old @lines + [line] } else { old @lines }
   claim @causes == old @causes
 
-  if line.share > @open_share() { return false }
+  if not @has_room_for(line.share) { return false }
   @lines.push(line)
   true
 }

@@ -48,6 +48,10 @@ pub type Risk {
 
 pub fn part_of(value: Pence, share: Int) -> Pence { value * share / 100 }
 
+pub fn premium_for(offer: Offer, rate: Rate, share: Share) -> Pence {
+  money.price(part_of(offer.ship.passage.value, share), rate)
+}
+
 // Says that this is the Risk that the player gets by signing for a share of an offer.
 pub spec fn Risk.is_as_agreed(self, offer: Offer, rate: Rate, share: Share, sea: Sea) -> Bool {
   // The policy has the captain's causes, and the player's line comes after those on his slip.
@@ -67,22 +71,20 @@ pub spec fn Risk.is_as_agreed(self, offer: Offer, rate: Rate, share: Share, sea:
   has_terms and has_sailed
 }
 
-// Signs for a share and sends her to sea. Returns none if the slip hasn't that much room.
-pub fn underwrite(offer: Offer, rate: Rate, share: Share, sea: Sea, cover: Cover?) -> Risk? {
-  claim (result is none) == (share > offer.slip.open_share())
-  claim if result is some(signed) {
-    signed.is_as_agreed(offer, rate, share, sea) and signed.cover == cover
-  }
+// Signs for a share and sends her to sea.
+pub fn underwrite(offer: Offer, rate: Rate, share: Share, sea: Sea, cover: Cover?) -> Risk {
+  proved require share <= offer.slip.open_share()
+  claim result.is_as_agreed(offer, rate, share, sea) and result.cover == cover
 
   var slip = copy offer.slip
-  if not slip.sign(Line { insurer: :player, share }) { return none }
+  _ = slip.sign(Line { insurer: :player, share })
 
   (hull, voyage) = offer.set_sail(sea)
   Risk {
     ship: offer.ship,
     policy: slip.close(:vandeput),
     signed_share: share,
-    premium: money.price(part_of(offer.ship.passage.value, share), rate),
+    premium: premium_for(offer, rate, share),
     inspected_hull: offer.inspected_hull(),
     cover,
     passed_for: none,

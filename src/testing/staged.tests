@@ -20,7 +20,7 @@ pub fn signed(number: Int, lane: Lane, causes: [Cause], luck: u64) -> Risk {
   passage = Passage { lane, value: money.pounds(1000), sails: 1 }
   ship = Ship { number, name: "No{number}", captain: "Vane", age: 10, passage }
   proposal = offer.staged(ship, causes, :worn, luck)
-  risk.underwrite(proposal, 10, 25, tempest_in_biscay(), none) else panic("the slip is empty")
+  risk.underwrite(proposal, 10, 25, tempest_in_biscay(), none)
 }
 
 pub type Fate = unharmed | wrecked_by_storm
