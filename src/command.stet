@@ -24,7 +24,8 @@ pub type Command =
 
 pub type Mistake = unknown_word | usage(Verb) | bad_number | bad_rate | bad_share | bad_keep
 
-// What a form has in brackets can be left out.
+// A form and a purpose are only for the player to read. What a form has in brackets can be left
+// out.
 pub table Verb | form: Str           | purpose: Str {
   inspect      | "inspect N"         | "go over the hull of ship N"
   quote        | "quote N RATE"      | "name your price, as a percentage of what you'd insure"
@@ -73,27 +74,28 @@ pub fn parse(line: Str) -> Command? {
   lowered = line.lower_ascii()
   words = lowered.words().list()
   verb = find_verb(try words.first()) else fail Mistake.unknown_word
-  is_bare = words.size == 1 and verb.form.contains("[")
-  if not is_bare and words.size != verb.form.words().count() { fail Mistake.usage(verb) }
 
-  match verb {
-    :inspect => :inspect(parse_number(words[1]))
-    :quote => :quote(parse_number(words[1]), parse_rate(words[2]))
-    :sign => :sign(parse_number(words[1]), parse_share(words[2]))
-    :pass => :pass(parse_number(words[1]))
-    :treaty if words.size == 1 => :treaties
-    :treaty => :set_keep(parse_keep(words[1]))
-    :next => :next
-    :offers => :offers
-    :book => :book
-    :chart => :chart
-    :worst if words.size == 1 => :worst
-    :worst => :worst_if_signed(parse_number(words[1]), parse_share(words[2]))
-    :log => :log(parse_number(words[1]))
-    :accounts => :accounts
-    :help => :help
-    :retire => :retire
-    :quit => :quit
+  // `treaty` and `worst` may stand alone, since each then shows how things are, with nothing
+  // proposed.
+  match (verb, words[1..]) {
+    (:inspect, [ship]) => :inspect(parse_number(ship))
+    (:quote, [ship, rate]) => :quote(parse_number(ship), parse_rate(rate))
+    (:sign, [ship, share]) => :sign(parse_number(ship), parse_share(share))
+    (:pass, [ship]) => :pass(parse_number(ship))
+    (:treaty, []) => :treaties
+    (:treaty, [keep]) => :set_keep(parse_keep(keep))
+    (:next, []) => :next
+    (:offers, []) => :offers
+    (:book, []) => :book
+    (:chart, []) => :chart
+    (:worst, []) => :worst
+    (:worst, [ship, share]) => :worst_if_signed(parse_number(ship), parse_share(share))
+    (:log, [ship]) => :log(parse_number(ship))
+    (:accounts, []) => :accounts
+    (:help, []) => :help
+    (:retire, []) => :retire
+    (:quit, []) => :quit
+    else => fail Mistake.usage(verb)
   }
 }
 
@@ -114,12 +116,33 @@ expect parse("inspect 99999999999999999999") fails :bad_number
 expect parse("quote 1 {each("0", "-1", "100.1", "7.55", "ten", "%")}") fails :bad_rate
 expect parse("{each("sign", "worst")} 1 {each("0", "-5", "101", "2.5")}") fails :bad_share
 
-test "a first letter means the command that it always has" {
-  expect ["i", "q", "s", "p", "n", "o", "b", "c", "l", "a", "h"].map(
-    letter => find_verb(letter)?.name else ""
+test "a command takes just the words that its form shows" {
+  verb = each(Verb.all)
+  count = each(0..=3)
+  line = "{verb.name}{(if verb == :treaty { " 500" } else { " 5" }).repeat(count)}"
+  if count == verb.form.words().count() - 1 or (count == 0 and verb.form.contains("[")) {
+    expect parse(line) succeeds
+  } else {
+    expect parse(line) fails Mistake.usage(_)
+  }
+}
+
+test "every command but retire and quit can be typed as its first letter" {
+  word = each(
+    "inspect",
+    "quote",
+    "sign",
+    "pass",
+    "treaty",
+    "next",
+    "offers",
+    "book",
+    "chart",
+    "worst",
+    "log",
+    "accounts",
+    "help",
   )
-    == [
-      "inspect", "quote", "sign", "pass", "next", "offers", "book", "chart", "log", "accounts",
-      "help",
-    ]
+
+  expect find_verb(word[..1])?.name == word
 }
