@@ -1,7 +1,7 @@
 import cli
 import io
+import ./pages/table_talk
 import ./session { Session }
-import ./table_talk
 
 // Insure sailing ships a share at a time. Type "help" in the game for its commands.
 data Options {

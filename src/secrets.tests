@@ -3,13 +3,13 @@
 import ./game { Game }
 import ./lanes { Waters }
 import ./offer
+import ./pages/verdict
 import ./policy { Loss }
 import ./risk { Risk }
 import ./sea { Sea, Storm, Weather }
 import ./session { Session, resume }
 import ./testing/play { sign_for, sign_inspected, wait_until }
 import ./testing/printed { flat }
-import ./verdict
 import ./voyage { Entry, Hull, Voyage }
 
 // Whatever a secret really is, it differs from the one in at least one of these.

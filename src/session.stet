@@ -1,16 +1,16 @@
 // Turns each line that the player types into the lines that answer it.
-import ./accounts
 import ./calendar
-import ./chart
 import ./command { Command, Mistake }
 import ./game { Ending, Game, Refusal }
-import ./gatherings { Stake }
 import ./money
-import ./news
+import ./pages/accounts
+import ./pages/chart
+import ./pages/news
+import ./pages/prose { paragraph }
+import ./pages/table_talk
+import ./pages/verdict
+import ./pages/worst { Stake }
 import ./policy { Share }
-import ./prose { paragraph }
-import ./table_talk
-import ./verdict
 
 pub type Session { pub readonly game: Game, has_quit: Bool = false }
 
@@ -41,7 +41,7 @@ fn Session.obey(edit self, order: Command) -> Text {
     :offers => table_talk.offers(@game)
     :book => news.book(@game)
     :chart => chart.draw(@game.sea, @game.risks, @game.today)
-    :worst => gatherings.page(gatherings.stakes(@game.risks), @game.ledger.purse(), @game.today)
+    :worst => worst.page(worst.stakes(@game.risks), @game.ledger.purse(), @game.today)
     :worst_if_signed(number, share) => @worst_if_signed(number, share)
     :log(number) => news.papers(@game.risks[@game.page_of(number)], @game.today)
     :accounts => @accounts()
@@ -61,7 +61,7 @@ fn Session.worst_if_signed(self, number: Int, share: Share) -> Text {
   prospect = @game.prospect(number, share)
   stake = Stake { number, passage: prospect.ship.passage, sum: prospect.at_risk }
   paragraph("If you signed for {share}% of the {prospect.ship.name}:")
-    + gatherings.page(gatherings.stakes(@game.risks) + [stake], prospect.purse, @game.today)
+    + worst.page(worst.stakes(@game.risks) + [stake], prospect.purse, @game.today)
     + table_talk.cover_terms(prospect.cover, @game.keep)
 }
 

@@ -5,13 +5,13 @@ import ../game { Game }
 import ../lanes { Lane }
 import ../ledger { Item, Posting }
 import ../money
-import ../news
 import ../offer { Offer }
+import ../pages/news
+import ../pages/prose
+import ../pages/table_talk
 import ../policy { Line }
-import ../prose
 import ../sea { Storm }
 import ../session { Session, resume }
-import ../table_talk
 import ../voyage { Voyage }
 import ./play { enter }
 import ./printed { flat, flat_lines, pence, price_listed }

@@ -1,12 +1,12 @@
 // The end of the game, when the player learns what they had really been insuring.
-import ./game { Ending }
-import ./ledger { Ledger }
-import ./money { pounds }
-import ./policy
+import ../game { Ending }
+import ../ledger { Ledger }
+import ../money { pounds }
+import ../policy
+import ../risk { Risk }
+import ../storms
+import ../voyage { Hull }
 import ./prose { paragraph }
-import ./risk { Risk }
-import ./storms
-import ./voyage { Hull }
 
 fn by_hull(risks: [Risk]) -> Text {
   var rows: List<List<Text>> = [["Hull", "Signed", "Uninspected", "Wrecked", "Premiums", "Claims"]]

@@ -1,5 +1,5 @@
-import ./testing/printed { flat }
-import ./testing/staged { settled, signed }
+import ../testing/printed { flat }
+import ../testing/staged { settled, signed }
 
 fn holding(purse: Int) -> Ledger {
   var books = Ledger(game.capital)

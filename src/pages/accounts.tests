@@ -1,6 +1,6 @@
-import ./money { pounds }
-import ./testing/printed { flat_lines }
-import ./testing/staged { passed, settled, signed }
+import ../money { pounds }
+import ../testing/printed { flat_lines }
+import ../testing/staged { passed, settled, signed }
 
 fn fleet() -> List<Risk> {
   [

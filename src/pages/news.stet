@@ -1,15 +1,15 @@
 // Tells the player what has become of their ships.
-import ./calendar { Day }
-import ./game { Game }
-import ./money
-import ./policy { Loss }
+import ../calendar { Day }
+import ../game { Game }
+import ../money
+import ../policy { Loss }
+import ../risk { Outcome, Risk }
+import ../sea { Storm }
+import ../storms
+import ../treaty { Cover, Keep, Repayment }
+import ../voyage { Entry }
 import ./prose { labeled, paragraph }
-import ./risk { Outcome, Risk }
-import ./sea { Storm }
-import ./storms
 import ./table_talk { causes_text }
-import ./treaty { Cover, Keep, Repayment }
-import ./voyage { Entry }
 
 fn weather_text(entry: Entry) -> Text {
   storm = entry.weather.storm else return if entry.weather.wind == :calm { "calm" } else { "fair" }

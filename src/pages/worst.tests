@@ -1,9 +1,9 @@
-import ./lanes { Lane }
-import ./money { pounds }
-import ./session { Session }
-import ./testing/play { sign_for, wait_until }
-import ./testing/printed { flat, flat_lines }
-import ./testing/staged { passed, settled, signed }
+import ../lanes { Lane }
+import ../money { pounds }
+import ../session { Session }
+import ../testing/play { sign_for, wait_until }
+import ../testing/printed { flat, flat_lines }
+import ../testing/staged { passed, settled, signed }
 
 fn two_ships() -> Session {
   var playing = Session(7)

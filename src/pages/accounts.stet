@@ -1,10 +1,10 @@
 // The monthly accounts.
-import ./calendar { Day }
-import ./lanes { Lane }
-import ./ledger { Ledger }
-import ./money { Pence }
+import ../calendar { Day }
+import ../lanes { Lane }
+import ../ledger { Ledger }
+import ../money { Pence }
+import ../risk { Risk }
 import ./prose { paragraph }
-import ./risk { Risk }
 
 const bar_width = 10
 

@@ -1,11 +1,11 @@
 // Shows the weather, and where the player's money is in it.
-import ./calendar { Day }
-import ./lanes { Lane, Waters }
-import ./money
+import ../calendar { Day }
+import ../lanes { Lane, Waters }
+import ../money
+import ../risk { Risk }
+import ../sea { Sea, Wind }
+import ../storms
 import ./prose { labeled, paragraph }
-import ./risk { Risk }
-import ./sea { Sea, Wind }
-import ./storms
 
 const cell_width = 17
 

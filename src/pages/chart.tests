@@ -1,7 +1,7 @@
-import ./game { Game }
-import ./sea { Storm, Weather }
-import ./testing/printed { flat }
-import ./testing/staged { busy_game, passed, signed, tempest_in_biscay }
+import ../game { Game }
+import ../sea { Storm, Weather }
+import ../testing/printed { flat }
+import ../testing/staged { busy_game, passed, signed, tempest_in_biscay }
 
 fn three_ships() -> List<Risk> {
   [signed(1, :lisbon, [:storm], 0), signed(2, :smyrna, [:storm], 0), signed(3, :riga, [:storm], 0)]

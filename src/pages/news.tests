@@ -1,7 +1,7 @@
-import ./policy { Cause }
-import ./sea { Weather }
-import ./testing/printed { flat, flat_lines }
-import ./testing/staged { busy_game, luck_for, settled, signed }
+import ../policy { Cause }
+import ../sea { Weather }
+import ../testing/printed { flat, flat_lines }
+import ../testing/staged { busy_game, luck_for, settled, signed }
 
 test "a wreck's papers have her log, and what each underwriter paid" {
   page = flat(papers(settled(1, :lisbon, [:storm], :wrecked_by_storm), 100))

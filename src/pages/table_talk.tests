@@ -1,5 +1,5 @@
-import ./money { Percent }
-import ./testing/printed { flat }
+import ../money { Percent }
+import ../testing/printed { flat }
 
 test "an offer shows the usual loss for her age, until an inspection shows her own" {
   var state = Game(7)

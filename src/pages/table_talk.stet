@@ -1,14 +1,14 @@
 // What's said at the player's table.
-import ./calendar
-import ./command { Mistake, Verb }
-import ./game { Game, Refusal }
-import ./money { Rate }
-import ./offer { Offer, Reply }
-import ./policy { Cause }
+import ../calendar
+import ../command { Mistake, Verb }
+import ../game { Game, Refusal }
+import ../money { Rate }
+import ../offer { Offer, Reply }
+import ../policy { Cause }
+import ../risk { Risk }
+import ../treaty { Cover, Keep }
+import ../voyage { Hull }
 import ./prose { labeled, paragraph }
-import ./risk { Risk }
-import ./treaty { Cover, Keep }
-import ./voyage { Hull }
 
 pub fn welcome(seed: u64) -> Text {
   prose.heading("THE COFFEEHOUSE UNDERWRITER", "=") + paragraph(

@@ -1,11 +1,11 @@
 // Where the player's ships will crowd together, so that one storm could strike them all. This goes
 // by their reckonings alone, and is never given a hull, a fate or the sea.
-import ./calendar { Day }
-import ./lanes { Waters }
-import ./money { Pence }
+import ../calendar { Day }
+import ../lanes { Waters }
+import ../money { Pence }
+import ../risk { Risk }
+import ../voyage { Passage }
 import ./prose { paragraph }
-import ./risk { Risk }
-import ./voyage { Passage }
 
 const mark = "!!"
 const words_per_row = 10
