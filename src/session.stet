@@ -4,10 +4,13 @@ import ./command { Command, Mistake }
 import ./game { Ending, Game, Refusal }
 import ./money
 import ./pages/accounts
+import ./pages/book
 import ./pages/chart
+import ./pages/log
 import ./pages/news
 import ./pages/prose { paragraph }
 import ./pages/table_talk
+import ./pages/treaties
 import ./pages/verdict
 import ./pages/worst { Stake }
 import ./policy { Share }
@@ -32,18 +35,18 @@ fn Session.obey(edit self, order: Command) -> Text {
     }
     :sign(number, share) => table_talk.signature(@game.sign(number, share), @game.keep)
     :pass(number) => table_talk.passing(@game.pass_on(number))
-    :treaties => news.treaties(@game)
+    :treaties => treaties.page(@game)
     :set_keep(keep) => {
       @game.set_keep(keep)
-      table_talk.keep_in_force(keep)
+      treaties.keep_in_force(keep)
     }
     :next => @wait()
     :offers => table_talk.offers(@game)
-    :book => news.book(@game)
+    :book => book.page(@game)
     :chart => chart.draw(@game.sea, @game.risks, @game.today)
     :worst => worst.page(worst.stakes(@game.risks), @game.ledger.purse(), @game.today)
     :worst_if_signed(number, share) => @worst_if_signed(number, share)
-    :log(number) => news.papers(@game.risks[@game.page_of(number)], @game.today)
+    :log(number) => log.papers(@game.risks[@game.page_of(number)], @game.today)
     :accounts => @accounts()
     :help => table_talk.help()
     :retire => {
@@ -99,7 +102,7 @@ pub fn Session.sitting(self) -> Text {
 
   weather = chart.weather_report(@game.sea, @game.risks, @game.today)
   if not weather.is_empty() { page += "\n" + weather }
-  page += news.overdue(@game)
+  page += book.overdue_list(@game)
 
   if @game.is_open_for_business() { return page + "\n" + table_talk.offers(@game) }
   page + "\n" + paragraph("Your lease is up, and all that's left is to wait for your ships.")

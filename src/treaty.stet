@@ -11,8 +11,6 @@ import ./widow { Venture }
 // What the player will bear from any one storm, in pounds.
 pub type Keep = Int where 250 <= it <= 10_000
 
-pub fn keep_text(keep: Keep) -> Text { money.text(money.pounds(keep)) }
-
 // The keep that a ship was signed at, and what the Widow asked for her.
 pub data Cover { keep: Keep, price: Pence }
 

@@ -1,14 +1,15 @@
-// What's said at the player's table.
+// What's said at the player's table: the welcome, `help`, `offers`, and the answers to `inspect`,
+// `quote`, `sign` and `pass`, with every refusal and mistake.
 import ../calendar
 import ../command { Mistake, Verb }
 import ../game { Game, Refusal }
 import ../money { Rate }
 import ../offer { Offer, Reply }
-import ../policy { Cause }
 import ../risk { Risk }
 import ../treaty { Cover, Keep }
 import ../voyage { Hull }
 import ./prose { labeled, paragraph }
+import ./wording { causes_text, keep_text }
 
 pub fn welcome(seed: u64) -> Text {
   prose.heading("THE COFFEEHOUSE UNDERWRITER", "=") + paragraph(
@@ -37,8 +38,6 @@ pub fn help() -> Text {
       + "Passing a ship gives up the Widow's cover on her, with no refund."
   )
 }
-
-pub fn causes_text(causes: [Cause]) -> Text { prose.series(causes.map(cause => Text(cause.name))) }
 
 fn describe(offer: Offer) -> Text {
   ship = offer.ship
@@ -133,15 +132,6 @@ pub fn reply(offer: Offer, rate: Rate, answer: Reply) -> Text {
   paragraph("Captain {offer.ship.captain} {manner} {sequel}")
 }
 
-pub fn keep_in_force(keep: Keep?) -> Text {
-  pounds =
-    keep else return paragraph("No keep is in force, so the ships that you sign aren't covered.")
-  paragraph(
-    "A keep of {treaty.keep_text(pounds)} is in force. The Widow Harcourt will cover the ships that "
-      + "you inspect and then sign, and charge you for each."
-  )
-}
-
 // Gives the Widow's price for a ship, or her reason for refusing. It's empty if no keep is in
 // force.
 pub fn cover_terms(cover: Cover?, keep: Keep?) -> Text {
@@ -150,7 +140,7 @@ pub fn cover_terms(cover: Cover?, keep: Keep?) -> Text {
     else return paragraph("The Widow Harcourt won't cover her, since you haven't inspected her.")
   paragraph(
     "The Widow Harcourt's price for her is {money.text(terms.price)}, at a keep of "
-      + "{treaty.keep_text(terms.keep)}."
+      + "{keep_text(terms.keep)}."
   )
 }
 

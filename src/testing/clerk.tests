@@ -6,7 +6,7 @@ import ../lanes { Lane }
 import ../ledger { Item, Posting }
 import ../money
 import ../offer { Offer }
-import ../pages/news
+import ../pages/book
 import ../pages/prose
 import ../pages/table_talk
 import ../policy { Line }
@@ -169,7 +169,7 @@ fn Clerk.note_signature(edit self, before: Game, ship: Int, share: Int, receipt:
 
 fn Clerk.note_passing(edit self, before: Game, ship: Int, receipt: Str) {
   day = before.today
-  amount = price_listed(news.book(before), ship)
+  amount = price_listed(book.page(before), ship)
   edit deal =
     @deals.first_where(each => each.offer.ship.number == ship) else panic("she was signed for")
   expect day > deal.offer.ship.passage.due() and 0 < amount <= deal.at_risk(day)
