@@ -222,7 +222,7 @@ fn Game.cover_for(self, offered: Offer, share: Share) -> Cover? {
 }
 
 // How things would stand if the player signed for a share of a ship.
-pub data Prospect { ship: Ship, at_risk: Pence, cover: Cover?, purse: Int }
+pub data Prospect { ship: Ship, share: Share, at_risk: Pence, cover: Cover?, purse: Int }
 
 // `worst` shows this and `sign` goes by it, so that they can't disagree. The purse has the premium
 // only if a price has been agreed.
@@ -239,7 +239,7 @@ pub fn Game.prospect(self, number: Int, share: Share) -> Prospect {
   premium = if offered.talks is :agreed(rate) { risk.premium_for(offered, rate, share) } else { 0 }
   cover = @cover_for(offered, share)
   purse = @ledger.purse() + premium - (cover?.price else 0)
-  Prospect { ship: offered.ship, at_risk, cover, purse }
+  Prospect { ship: offered.ship, share, at_risk, cover, purse }
 }
 
 spec fn postings_for(signed: Risk, day: Day) -> [Posting] {

@@ -1,6 +1,7 @@
 import cli
 import io
 import ./pages/table_talk
+import ./pages/weekly
 import ./session { Session }
 
 // Insure sailing ships a share at a time. Type "help" in the game for its commands.
@@ -14,11 +15,11 @@ Options is cli.Cli { seed as "--seed N" }
 const random_seeds = 1_000_000
 
 fn play(seed: u64) {
-  var game = Session(seed), input = io.stdin()
-  io.write_stdout(table_talk.welcome(seed) + game.sitting() + "\n")
-  while not game.is_over() {
+  var playing = Session(seed), input = io.stdin()
+  io.write_stdout(table_talk.welcome(seed) + weekly.page(playing.game) + "\n")
+  while not playing.is_over() {
     line = input.read_line() else return
-    answer = game.answer(line.utf8_lossy())
+    answer = playing.answer(line.utf8_lossy())
     if not answer.is_empty() { io.write_stdout(answer + "\n") }
   }
 }

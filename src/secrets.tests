@@ -4,6 +4,7 @@ import ./game { Game }
 import ./lanes { Waters }
 import ./offer
 import ./pages/verdict
+import ./pages/weekly
 import ./policy { Loss }
 import ./risk { Risk }
 import ./sea { Sea, Storm, Weather }
@@ -54,7 +55,7 @@ fn observe(state: Game) -> List<Text> {
     + state.risks.filter(held => not held.is_at_sea()).last_items(1).map(held => held.ship.number)
     + [99]
 
-  var seen: List<Text> = [resume(state).sitting(), verdict.text(:ruined, state.ledger, state.risks)]
+  var seen: List<Text> = [weekly.page(state), verdict.text(:ruined, state.ledger, state.risks)]
   for number in numbers {
     lines: List<Text> = ["log {number}", "sign {number} 100", "sign {number} 1", "pass {number}"]
     seen += answers(state, ["worst {number} 30", "worst {number} 100"] + lines + ["log {number}"])

@@ -2,7 +2,6 @@
 import ./calendar
 import ./command { Command, Mistake }
 import ./game { Ending, Game, Refusal }
-import ./money
 import ./pages/accounts
 import ./pages/book
 import ./pages/chart
@@ -12,8 +11,8 @@ import ./pages/prose { paragraph }
 import ./pages/table_talk
 import ./pages/treaties
 import ./pages/verdict
-import ./pages/worst { Stake }
-import ./policy { Share }
+import ./pages/weekly
+import ./pages/worst
 
 pub type Session { pub readonly game: Game, has_quit: Bool = false }
 
@@ -45,7 +44,9 @@ fn Session.obey(edit self, order: Command) -> Text {
     :book => book.page(@game)
     :chart => chart.draw(@game.sea, @game.risks, @game.today)
     :worst => worst.page(worst.stakes(@game.risks), @game.ledger.purse(), @game.today)
-    :worst_if_signed(number, share) => @worst_if_signed(number, share)
+    :worst_if_signed(number, share) => {
+      worst.page_if_signed(@game.prospect(number, share), @game.risks, @game.keep, @game.today)
+    }
     :log(number) => log.papers(@game.risks[@game.page_of(number)], @game.today)
     :accounts => @accounts()
     :help => table_talk.help()
@@ -60,14 +61,6 @@ fn Session.obey(edit self, order: Command) -> Text {
   }
 }
 
-fn Session.worst_if_signed(self, number: Int, share: Share) -> Text {
-  prospect = @game.prospect(number, share)
-  stake = Stake { number, passage: prospect.ship.passage, sum: prospect.at_risk }
-  paragraph("If you signed for {share}% of the {prospect.ship.name}:")
-    + worst.page(worst.stakes(@game.risks) + [stake], prospect.purse, @game.today)
-    + table_talk.cover_terms(prospect.cover, @game.keep)
-}
-
 fn Session.accounts(self) -> Text { accounts.of_month(@game.risks, @game.ledger, @game.today) }
 
 // Lets the days go by until the next sitting, or the end of the game.
@@ -79,7 +72,7 @@ fn Session.wait(edit self) -> Text {
     @game.pass_day()
     page += news.of_day(@game.risks, @game.today)
     page += news.of_repayments(@game.repayments, @game.today)
-    if @game.is_sitting() and @game.ending() is none { return page + @sitting() }
+    if @game.is_sitting() and @game.ending() is none { return page + weekly.page(@game) }
   }
 }
 
@@ -89,21 +82,4 @@ fn Session.close_books(self, ending: Ending) -> Text {
   was_busy = @game.ledger.postings.any(posting => posting.day >= first)
   last_accounts = if was_busy { @accounts() } else { "" }
   last_accounts + verdict.text(ending, @game.ledger, @game.risks)
-}
-
-pub fn Session.sitting(self) -> Text {
-  at_sea = @game.risks.filter(risk => risk.is_at_sea())
-  var page = prose.heading(calendar.long_text(@game.today), "=")
-  page += paragraph(
-    "Your purse holds {money.text(@game.ledger.purse())}. You have "
-      + "{money.text(at_sea.sum(risk => risk.exposure()))} at risk, with "
-      + "{at_sea.size.with_noun("ship", "ships")} at sea."
-  )
-
-  weather = chart.weather_report(@game.sea, @game.risks, @game.today)
-  if not weather.is_empty() { page += "\n" + weather }
-  page += book.overdue_list(@game)
-
-  if @game.is_open_for_business() { return page + "\n" + table_talk.offers(@game) }
-  page + "\n" + paragraph("Your lease is up, and all that's left is to wait for your ships.")
 }

@@ -6,6 +6,7 @@ import ./sea { Weather }
 import ./storms
 import ./testing/clerk { Clerk }
 import ./testing/printed { account_rows, flat }
+import ./money
 
 // Takes up a game part of the way through, for other modules' tests.
 pub fn resume(take game: Game) -> Session { Session { game } }
@@ -60,7 +61,7 @@ fn lines_for(move: Move, game: Game) -> List<Text> {
 // Makes the same moves every week, retires after `weeks` if the game lasts, and returns all that's
 // printed. A clerk checks every line against his own books.
 fn Session.play(edit self, moves: [Move], weeks: Int) -> Text {
-  var page = @sitting(), auditor = Clerk()
+  var page = weekly.page(@game), auditor = Clerk()
   for _ in 0..weeks {
     for move in moves {
       for line in lines_for(move, @game) { page += auditor.type_line(edit self, line) }

@@ -6,10 +6,10 @@ import ../game { Game, Refusal }
 import ../money { Rate }
 import ../offer { Offer, Reply }
 import ../risk { Risk }
-import ../treaty { Cover, Keep }
+import ../treaty { Keep }
 import ../voyage { Hull }
 import ./prose { labeled, paragraph }
-import ./wording { causes_text, keep_text }
+import ./wording { causes_text, cover_terms }
 
 pub fn welcome(seed: u64) -> Text {
   prose.heading("THE COFFEEHOUSE UNDERWRITER", "=") + paragraph(
@@ -130,18 +130,6 @@ pub fn reply(offer: Offer, rate: Rate, answer: Reply) -> Text {
   }
 
   paragraph("Captain {offer.ship.captain} {manner} {sequel}")
-}
-
-// Gives the Widow's price for a ship, or her reason for refusing. It's empty if no keep is in
-// force.
-pub fn cover_terms(cover: Cover?, keep: Keep?) -> Text {
-  if keep is none { return "" }
-  terms = cover
-    else return paragraph("The Widow Harcourt won't cover her, since you haven't inspected her.")
-  paragraph(
-    "The Widow Harcourt's price for her is {money.text(terms.price)}, at a keep of "
-      + "{keep_text(terms.keep)}."
-  )
 }
 
 pub fn signature(risk: Risk, keep: Keep?) -> Text {

@@ -1,11 +1,15 @@
-// Where the player's ships will crowd together, so that one storm could strike them all. This goes
-// by their reckonings alone, and is never given a hull, a fate or the sea.
+// The page for `worst`: where the player's ships will crowd together, so that one storm could
+// strike them all. This goes by their reckonings alone, and is never given a hull, a fate or the
+// sea.
 import ../calendar { Day }
+import ../game { Prospect }
 import ../lanes { Waters }
 import ../money { Pence }
 import ../risk { Risk }
+import ../treaty { Keep }
 import ../voyage { Passage }
 import ./prose { paragraph }
+import ./wording { cover_terms }
 
 const mark = "!!"
 const words_per_row = 10
@@ -100,4 +104,12 @@ pub fn page(stakes: [Stake], purse: Int, today: Day) -> Text {
     "With no reckoning left: {prose.ship_numbers(unreckoned.map(stake => stake.number))}, "
       + "{money.text(unreckoned.sum(stake => stake.sum))}."
   )
+}
+
+pub fn page_if_signed(prospect: Prospect, risks: [Risk], keep: Keep?, today: Day) -> Text {
+  ship = prospect.ship
+  stake = Stake { number: ship.number, passage: ship.passage, sum: prospect.at_risk }
+  paragraph("If you signed for {prospect.share}% of the {ship.name}:")
+    + page(stakes(risks) + [stake], prospect.purse, today)
+    + cover_terms(prospect.cover, keep)
 }
