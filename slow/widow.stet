@@ -5,23 +5,24 @@ import /src/money { Percent, pounds }
 import /src/offer { Offer }
 import /src/session { Session }
 
-// `stake` is the most that the player puts at risk on a ship. It and `keep` are in pounds.
-data Trial { stake: Int, keep: Int, games: Size }
+// `stake_limit` is the most that the player puts at risk on a ship. With no limit, they sign for
+// all that's open. It and `keep` are in pounds.
+data Trial { stake_limit: Int?, keep: Int, games: Size }
 
 // The less often she pays, the more games it takes to measure.
 const trials: List<Trial> = [
-  Trial { stake: 300, keep: 1000, games: 40_000 },
-  Trial { stake: 200, keep: 500, games: 40_000 },
-  Trial { stake: 500, keep: 1000, games: 8000 },
-  Trial { stake: 250, keep: 250, games: 4000 },
-  Trial { stake: 1000, keep: 500, games: 4000 },
-  Trial { stake: 1000, keep: 250, games: 4000 },
-  Trial { stake: 7000, keep: 2000, games: 4000 },
+  Trial { stake_limit: 300, keep: 1000, games: 40_000 },
+  Trial { stake_limit: 200, keep: 500, games: 40_000 },
+  Trial { stake_limit: 500, keep: 1000, games: 8000 },
+  Trial { stake_limit: 250, keep: 250, games: 4000 },
+  Trial { stake_limit: 1000, keep: 500, games: 4000 },
+  Trial { stake_limit: 1000, keep: 250, games: 4000 },
+  Trial { stake_limit: none, keep: 2000, games: 4000 },
 ]
 
 const first_seed = 10_001
 
-fn bargain(edit playing: Session, offered: Offer, stake: Int) {
+fn bargain(edit playing: Session, offered: Offer, stake_limit: Int?) {
   number = offered.ship.number
   _ = playing.answer("inspect {number}")
   hull = playing.game.offers.first_where(each => each.ship.number == number)?.inspected_hull()
@@ -34,7 +35,11 @@ fn bargain(edit playing: Session, offered: Offer, stake: Int) {
     )
   }
 
-  share = min(pounds(stake) * 100 / offered.ship.passage.value, offered.slip.open_share())
+  var share = offered.slip.open_share()
+  if stake_limit is some(limit) {
+    share = min(share, pounds(limit) * 100 / offered.ship.passage.value)
+  }
+
   _ = playing.answer("sign {number} {share}")
 }
 
@@ -44,7 +49,7 @@ fn play(seed: u64, trial: Trial) -> (Int, Int) {
   _ = playing.answer("treaty {trial.keep}")
   while not playing.is_over() {
     for offered in copy playing.game.offers.first_items(2) {
-      bargain(edit playing, offered, trial.stake)
+      bargain(edit playing, offered, trial.stake_limit)
     }
 
     _ = playing.answer("next")
@@ -62,8 +67,9 @@ fn main() -> u8 {
     took = games.sum(game => game.0)
     repaid = games.sum(game => game.1)
     gain = F64(took - repaid) / F64(repaid) * 100.0
+    stake = if trial.stake_limit is some(limit) { "£{limit} a ship" } else { "All that's open" }
     Console.print(
-      "£{trial.stake} a ship at a keep of £{trial.keep}: she took {money.text(took)} and repaid "
+      "{stake} at a keep of £{trial.keep}: she took {money.text(took)} and repaid "
         + "{money.text(repaid)}, a gain of {gain.to_fixed(1)}%"
     )
 

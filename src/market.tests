@@ -67,7 +67,7 @@ test "he asks a tenth more than missing ships with her hull have lost, and 6% be
   sea = Sea.fair().with_spell(storm, :biscay, 5, 5)
   today = 19
 
-  // These ships have other luck than the ones that he sails, so the two only agree roughly.
+  // He works out the chances and these ships are a sample, so the two only agree roughly.
   var rng = random.new(1), insured = 0, lost = 0
   for _ in 0..10_000 {
     sailed = voyage.sail(sea, to_lisbon, hull, rng.next())
@@ -145,7 +145,7 @@ fn Session.pass_on(edit self, date: Str, number: Int, rating: Str) -> Int {
   price
 }
 
-test "a sound hull is cheaper than her age made her, and then costs the player nothing" {
+test "a sound hull is priced as sound, and once passed on costs the player nothing" {
   var playing = Session(6)
   _ = sign_inspected(edit playing, 3, 10)
   _ = wait_until(edit playing, "5 Aug")
@@ -169,7 +169,7 @@ test "an old ship with a fair hull is priced as fair" {
   expect pounds(150) <= playing.pass_on("12 Aug", 2, "He rates her hull as fair.") <= pounds(200)
 }
 
-test "a sound hull with no excuse for being late is dearer than her age made her" {
+test "a sound hull with no excuse for being late is dear to pass on" {
   var playing = Session(31)
   _ = sign_inspected(edit playing, 3, 10)
   expect pounds(380) <= playing.pass_on("5 Aug", 3, "He rates her hull as sound.") <= pounds(400)
