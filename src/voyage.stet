@@ -104,6 +104,7 @@ fn draw_mishap(hull: Hull, waters: Waters, wind: Wind, edit rng: random.Rng) -> 
 // Returns all that draw_mishap can give, with the chance of each.
 pub fn mishap_chances(hull: Hull, waters: Waters, wind: Wind) -> List<(Mishap?, F64)> {
   var chances = List<(Mishap?, F64)>(), spared = 1.0
+  chances.reserve(2 * Danger.all.size + 1)
   for danger in Danger.all {
     cause = danger.cause
     fatal = danger.fatal_chance
@@ -176,6 +177,7 @@ pub fn sail(sea: Sea, passage: Passage, hull: Hull, luck: u64) -> Voyage {
   route = passage.lane.route()
   var rng = random.new(luck)
   var log = List<Entry>(), day: Day = passage.sails, position = 0, worth: Pence = passage.value
+  log.reserve(route.size)
   while position < route.size {
     // Each turn logs one day, and what she has lost and what's left make up her value.
     invariant day == passage.sails + log.size
