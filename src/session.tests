@@ -1,12 +1,12 @@
 // Plays whole games by typed lines, and checks the rules against the ships' logs and the printed
 // page.
 import ./lanes { Waters }
+import ./money
 import ./risk { Risk }
 import ./sea { Weather }
 import ./storms
 import ./testing/clerk { Clerk }
 import ./testing/printed { account_rows, flat }
-import ./money
 
 // Takes up a game part of the way through, for other modules' tests.
 pub fn resume(take game: Game) -> Session { Session { game } }

@@ -1,4 +1,4 @@
-// The monthly accounts.
+// The page for `accounts`, which is also printed at the end of each month.
 import ../calendar { Day }
 import ../lanes { Lane }
 import ../ledger { Ledger }

@@ -1,4 +1,5 @@
-// Shows the weather, and where the player's money is in it.
+// The page for `chart`, and the weekly report of storms. Both show the weather, and where the
+// player's money is in it.
 import ../calendar { Day }
 import ../lanes { Lane, Waters }
 import ../money
